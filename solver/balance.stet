@@ -1,0 +1,55 @@
+// Chooses the curve's direction at each knot, so that it bends as much just before the knot as just
+// after. The method is from John Hobby's "Smooth, Easy to Compute Interpolating Splines" (1986).
+//
+// The unknown at a knot is the angle from the chord that leaves it to the curve, which Hobby calls
+// theta. At the last knot of a run no chord leaves, so it's measured from the one that arrives.
+import ./plane { Direction, angle_between, turned }
+import ./stretch { Stretch }
+import ./tridiagonal { Row }
+
+// Returns a direction for the start of each stretch, and one for the end of the last.
+pub fn run_directions(stretches: [Stretch]) -> List<Direction> {
+  require stretches.size >= 1
+
+  claim result.size == stretches.size + 1
+
+  last = stretches.size - 1
+
+  // Any arc would balance here, so the system has no single answer. The plainest is a line.
+  if last == 0 { return [stretches[0].chord, stretches[0].chord] }
+
+  // These are the angles between the chords at each knot. Nothing turns at either end.
+  turns = List.filled_by(stretches.size + 1, at => {
+    if 0 < at <= last { angle_between(stretches[at - 1].chord, stretches[at].chord) } else { 0.0 }
+  })
+
+  // An end bends as much as the knot next to it, so the piece between them is nearly a circular
+  // arc.
+  rows = List.filled_by(stretches.size + 1, at => {
+    if at == 0 {
+      Row { next: 1.0, total: -turns[1] }
+    } else if at <= last {
+      balanced_row(stretches[at - 1], stretches[at], turns[at], turns[at + 1])
+    } else {
+      Row { previous: 1.0 }
+    }
+  })
+
+  angles = tridiagonal.solve(rows)
+  List.filled_by(angles.size, at => turned(stretches[min(at, last)].chord, angles[at]))
+}
+
+// The equation that gives two stretches the same "mock curvature" where they meet. That's Hobby's
+// linear estimate of the true curvature. `next_turn` is the turn at the far end of `after`.
+fn balanced_row(before: Stretch, after: Stretch, turn: F64, next_turn: F64) -> Row {
+  // A stretch resists bending in inverse proportion to its length. The row is scaled so that the
+  // two weights add up to 1, which keeps it in range however unlike the stretches are.
+  before_weight = 1.0 / (1.0 + before.length / after.length)
+  after_weight = 1.0 - before_weight
+  Row {
+    previous: before_weight,
+    own: 2.0,
+    next: after_weight,
+    total: -(2.0 * before_weight * turn + after_weight * next_turn),
+  }
+}
