@@ -8,14 +8,25 @@ import ./solver/plane
 // This is std's `vectors.Vec2<F64>`, which has an `x` and a `y`.
 pub type Point = plane.Point
 
+// How the curve goes through a knot.
+pub type Join =
+  // In whichever direction balances the bending on the two sides.
+  | smooth
+  // With each side free to take its own direction, as at the ends of an open curve.
+  | corner
+
 // A point for the curve to go through.
-pub data Knot { point: Point }
+pub data Knot { point: Point, join: Join = :smooth }
 
 pub fn Knot.new(x: F64, y: F64) -> Knot { Knot { point: Point { x, y } } }
+
+// Returns this knot as a sharp corner.
+pub fn Knot.corner(self) -> Knot { Knot { ..self, join: :corner } }
 
 // A cubic Bézier piece. It leaves `start` toward `start_handle`, and arrives at `end` from
 // `end_handle`.
 pub data Piece { start: Point, start_handle: Point, end_handle: Point, end: Point }
 
-// Returns the curve from the first knot to the last. Piece i goes from knot i to knot i + 1.
+// Returns the curve from the first knot to the last. Piece i goes from knot i to knot i + 1. A
+// point that's repeated, or is the only one, gets a piece that stays at that point.
 pub fn open_curve(knots: [Knot]) -> List<Piece> { path.open_pieces(knots) }

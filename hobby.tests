@@ -36,3 +36,28 @@ test "three points of a circle give its arc" {
 }
 
 expect open_curve([]).is_empty()
+
+fn dot_at(x: F64, y: F64) -> Piece {
+  point = Point { x, y }
+  Piece { start: point, start_handle: point, end_handle: point, end: point }
+}
+
+expect open_curve([Knot(2, 5)]) == [dot_at(2, 5)]
+expect open_curve([Knot(2, 5), Knot(2, 5), Knot(2, 5)]) == [dot_at(2, 5), dot_at(2, 5)]
+
+test "a corner ends one curve and starts another" {
+  var knots = manual_knots()
+  knots[2] = knots[2].corner()
+  expect open_curve(knots) == open_curve(manual_knots()[..3]) + open_curve(manual_knots()[2..])
+}
+
+test "corners in a row are joined by lines" {
+  pieces = open_curve([Knot(0, 0), Knot(3, 0).corner(), Knot(3, 3).corner(), Knot(0, 3)])
+  expect_handles(pieces, [[1.0, 0.0, 2.0, 0.0], [3.0, 1.0, 3.0, 2.0], [2.0, 3.0, 1.0, 3.0]], 1e-14)
+}
+
+test "a repeated point gets a piece of its own, and acts as a corner" {
+  knots = manual_knots()
+  (before, after) = (knots[..3], knots[2..])
+  expect open_curve(before + after) == open_curve(before) + [dot_at(40, 90)] + open_curve(after)
+}

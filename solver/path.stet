@@ -1,11 +1,39 @@
-// Turns a path's knots into pieces.
+// Splits a path into runs, and draws each run from its own knots alone. A run goes from one break
+// to the next, and a break is a knot where the two sides of the curve aren't balanced together.
 import ../hobby { Knot, Piece }
 import ./balance
+import ./plane { Point }
 import ./stretch { Stretch }
 
 pub fn open_pieces(knots: [Knot]) -> List<Piece> {
-  if knots.size < 2 { return [] }
-  stretches = List.filled_by(knots.size - 1, at => Stretch(knots[at], knots[at + 1]))
+  if knots is [only] { return [dot(only.point, only.point)] }
+
+  var pieces = List<Piece>(), start = 0
+  for end in 1..knots.size {
+    if end == knots.size - 1 or is_break(knots[end - 1], knots[end], knots[end + 1]) {
+      pieces.extend(run_pieces(knots[start..end + 1]))
+      start = end
+    }
+  }
+
+  pieces
+}
+
+// Both knots of a repeat are breaks, so a stretch of no length is always a run by itself.
+fn is_break(before: Knot, knot: Knot, after: Knot) -> Bool {
+  knot.join is not :smooth or knot.point == before.point or knot.point == after.point
+}
+
+fn run_pieces(run: [Knot]) -> List<Piece> {
+  require run.size >= 2
+
+  if run is [from, to] and from.point == to.point { return [dot(from.point, to.point)] }
+  stretches = List.filled_by(run.size - 1, at => Stretch(run[at], run[at + 1]))
   directions = balance.run_directions(stretches)
   List.filled_by(stretches.size, at => stretches[at].piece(directions[at], directions[at + 1]))
+}
+
+// A piece that stays at one point. It takes both ends, since one may be 0.0 and the other -0.0.
+fn dot(start: Point, end: Point) -> Piece {
+  Piece { start, start_handle: start, end_handle: end, end }
 }
