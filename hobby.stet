@@ -12,6 +12,8 @@ pub type Point = plane.Point
 pub type Join =
   // In whichever direction balances the bending on the two sides.
   | smooth
+  // In the direction of this vector, whose length doesn't matter.
+  | pinned(Point)
   // With each side free to take its own direction, as at the ends of an open curve.
   | corner
 
@@ -19,6 +21,11 @@ pub type Join =
 pub data Knot { point: Point, join: Join = :smooth }
 
 pub fn Knot.new(x: F64, y: F64) -> Knot { Knot { point: Point { x, y } } }
+
+// Returns this knot with the curve's direction pinned to that of the vector (dx, dy).
+pub fn Knot.pinned(self, dx: F64, dy: F64) -> Knot {
+  Knot { ..self, join: :pinned(Point { x: dx, y: dy }) }
+}
 
 // Returns this knot as a sharp corner.
 pub fn Knot.corner(self) -> Knot { Knot { ..self, join: :corner } }

@@ -61,3 +61,42 @@ test "a repeated point gets a piece of its own, and acts as a corner" {
   (before, after) = (knots[..3], knots[2..])
   expect open_curve(before + after) == open_curve(before) + [dot_at(40, 90)] + open_curve(after)
 }
+
+test "a pin at either end or at both bends a single piece" {
+  (from, to) = (Knot(1, 0), Knot(0, 1))
+  (up, left) = (from.pinned(0, 5), to.pinned(-0.1, 0))
+  knots = each([up, to], [from, left], [up, left])
+  expect_handles(open_curve(knots), [[1.0, quarter, quarter, 1.0]], 1e-14)
+}
+
+test "a level pin gives handles that are exactly level" {
+  var knots = manual_knots()
+  knots[2] = knots[2].pinned(-1, 0)
+  pieces = open_curve(knots)
+  expect pieces[1].end_handle.y == 90.0 and pieces[1].end_handle.x > 40.0
+  expect pieces[2].start_handle.y == 90.0 and pieces[2].start_handle.x < 40.0
+}
+
+test "pinning the direction that the curve already has changes nothing" {
+  var knots = manual_knots()
+  free = open_curve(knots)
+  at = each(0..4)
+  direction = free[at].start_handle - free[at].start
+  knots[at] = knots[at].pinned(direction.x, direction.y)
+  handles = free.map(p => [p.start_handle.x, p.start_handle.y, p.end_handle.x, p.end_handle.y])
+  expect_handles(open_curve(knots), handles, 1e-12)
+}
+
+test "handles stop at four chords when both pins point backward" {
+  pieces = open_curve([Knot(0, 0).pinned(-1, 0), Knot(1, 0).pinned(-1, 0)])
+  expect_handles(pieces, [[-4.0, 0.0, 5.0, 0.0]], 0.0)
+}
+
+test "a repeat with two pins is a corner with chosen directions" {
+  pieces = open_curve([Knot(1, 0), Knot(0, 1).pinned(-1, 0), Knot(0, 1).pinned(0, 1), Knot(1, 2)])
+  expect_handles(
+    pieces,
+    [[1.0, quarter, quarter, 1.0], [0.0, 1.0, 0.0, 1.0], [0.0, 1.0 + quarter, 1.0 - quarter, 2.0]],
+    1e-14,
+  )
+}

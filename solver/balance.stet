@@ -7,8 +7,13 @@ import ./plane { Direction, angle_between, turned }
 import ./stretch { Stretch }
 import ./tridiagonal { Row }
 
-// Returns a direction for the start of each stretch, and one for the end of the last.
-pub fn run_directions(stretches: [Stretch]) -> List<Direction> {
+// Returns a direction for the start of each stretch, and one for the end of the last. Either end of
+// the run may be pinned.
+pub fn run_directions(
+  stretches: [Stretch],
+  start_pin: Direction?,
+  end_pin: Direction?,
+) -> List<Direction> {
   require stretches.size >= 1
 
   claim result.size == stretches.size + 1
@@ -16,27 +21,39 @@ pub fn run_directions(stretches: [Stretch]) -> List<Direction> {
   last = stretches.size - 1
 
   // Any arc would balance here, so the system has no single answer. The plainest is a line.
-  if last == 0 { return [stretches[0].chord, stretches[0].chord] }
+  if last == 0 and start_pin is none and end_pin is none {
+    return [stretches[0].chord, stretches[0].chord]
+  }
 
   // These are the angles between the chords at each knot. Nothing turns at either end.
   turns = List.filled_by(stretches.size + 1, at => {
     if 0 < at <= last { angle_between(stretches[at - 1].chord, stretches[at].chord) } else { 0.0 }
   })
 
-  // An end bends as much as the knot next to it, so the piece between them is nearly a circular
-  // arc.
+  // A free end bends as much as the knot next to it, so the piece between them is nearly a circular
+  // arc. METAFONT calls that a curl of 1.
   rows = List.filled_by(stretches.size + 1, at => {
     if at == 0 {
-      Row { next: 1.0, total: -turns[1] }
+      pinned_row(stretches[0], start_pin) else Row { next: 1.0, total: -turns[1] }
     } else if at <= last {
       balanced_row(stretches[at - 1], stretches[at], turns[at], turns[at + 1])
     } else {
-      Row { previous: 1.0 }
+      pinned_row(stretches[last], end_pin) else Row { previous: 1.0 }
     }
   })
 
   angles = tridiagonal.solve(rows)
-  List.filled_by(angles.size, at => turned(stretches[min(at, last)].chord, angles[at]))
+  var directions =
+    List.filled_by(angles.size, at => { turned(stretches[min(at, last)].chord, angles[at]) })
+
+  // Going to an angle and back has rounded the pins, and the next run would round them another way.
+  if start_pin is some(pin) { directions[0] = pin }
+  if end_pin is some(pin) { directions[last + 1] = pin }
+  directions
+}
+
+fn pinned_row(stretch: Stretch, pin: Direction?) -> Row? {
+  Row { total: angle_between(stretch.chord, try pin) }
 }
 
 // The equation that gives two stretches the same "mock curvature" where they meet. That's Hobby's

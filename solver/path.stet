@@ -2,7 +2,7 @@
 // to the next, and a break is a knot where the two sides of the curve aren't balanced together.
 import ../hobby { Knot, Piece }
 import ./balance
-import ./plane { Point }
+import ./plane { Direction, Point, direction_of }
 import ./stretch { Stretch }
 
 pub fn open_pieces(knots: [Knot]) -> List<Piece> {
@@ -29,8 +29,12 @@ fn run_pieces(run: [Knot]) -> List<Piece> {
 
   if run is [from, to] and from.point == to.point { return [dot(from.point, to.point)] }
   stretches = List.filled_by(run.size - 1, at => Stretch(run[at], run[at + 1]))
-  directions = balance.run_directions(stretches)
+  directions = balance.run_directions(stretches, pin_of(run[0]), pin_of(run[run.size - 1]))
   List.filled_by(stretches.size, at => stretches[at].piece(directions[at], directions[at + 1]))
+}
+
+fn pin_of(knot: Knot) -> Direction? {
+  if knot.join is :pinned(vector) { direction_of(vector) } else { none }
 }
 
 // A piece that stays at one point. It takes both ends, since one may be 0.0 and the other -0.0.
