@@ -18,7 +18,14 @@ pub type Join =
   | corner
 
 // A point for the curve to go through.
-pub data Knot { point: Point, join: Join = :smooth }
+pub data Knot {
+  point: Point,
+  join: Join = :smooth,
+
+  // This is for the stretch from this knot to the next. The higher it is, the closer that stretch
+  // stays to a straight line.
+  tension: F64 = 1.0,
+}
 
 pub fn Knot.new(x: F64, y: F64) -> Knot { Knot { point: Point { x, y } } }
 
@@ -29,6 +36,9 @@ pub fn Knot.pinned(self, dx: F64, dy: F64) -> Knot {
 
 // Returns this knot as a sharp corner.
 pub fn Knot.corner(self) -> Knot { Knot { ..self, join: :corner } }
+
+// Returns this knot with a tension for the stretch that follows it.
+pub fn Knot.with_tension(self, tension: F64) -> Knot { Knot { ..self, tension } }
 
 // A cubic Bézier piece. It leaves `start` toward `start_handle`, and arrives at `end` from
 // `end_handle`.

@@ -59,14 +59,19 @@ fn pinned_row(stretch: Stretch, pin: Direction?) -> Row? {
 // The equation that gives two stretches the same "mock curvature" where they meet. That's Hobby's
 // linear estimate of the true curvature. `next_turn` is the turn at the far end of `after`.
 fn balanced_row(before: Stretch, after: Stretch, turn: F64, next_turn: F64) -> Row {
-  // A stretch resists bending in inverse proportion to its length. The row is scaled so that the
-  // two weights add up to 1, which keeps it in range however unlike the stretches are.
-  before_weight = 1.0 / (1.0 + before.length / after.length)
+  // A stretch's stiffness is its tension squared, over its length. The row is scaled so that the
+  // two weights add up to 1, which keeps it in range however unlike the stretches are. Neither
+  // factor of the ratio can round to 0, so it's never infinity times 0.
+  ratio = (after.tension / before.tension) * (before.length.sqrt() / after.length.sqrt())
+  before_weight = 1.0 / (1.0 + ratio * ratio)
   after_weight = 1.0 - before_weight
+
+  previous = before_weight / before.tension
+  next = after_weight / after.tension
   Row {
-    previous: before_weight,
-    own: 2.0,
-    next: after_weight,
-    total: -(2.0 * before_weight * turn + after_weight * next_turn),
+    previous,
+    own: 3.0 - previous - next,
+    next,
+    total: -((3.0 * before_weight - previous) * turn + next * next_turn),
   }
 }

@@ -7,7 +7,7 @@ import ./plane { Direction, Point, direction_of }
 const max_reach = 4.0
 
 // `chord` and `length` describe the straight line from `start` to `end`.
-pub data Stretch { start: Point, end: Point, chord: Direction, length: F64 }
+pub data Stretch { start: Point, end: Point, chord: Direction, length: F64, tension: F64 }
 
 // The two knots have to be at different points.
 pub fn Stretch.new(from: Knot, to: Knot) -> Stretch {
@@ -17,6 +17,7 @@ pub fn Stretch.new(from: Knot, to: Knot) -> Stretch {
     end: to.point,
     chord: direction_of(offset),
     length: offset.x.hypot(offset.y),
+    tension: from.tension,
   }
 }
 
@@ -41,7 +42,7 @@ fn Angle.between(from: Direction, to: Direction) -> Angle {
 // Hobby's velocity function, from the curve's angles with the chord at this end and at the other.
 fn Stretch.handle_length(self, near: Angle, far: Angle) -> F64 {
   skew = (near.sin - far.sin / 16.0) * (far.sin - near.sin / 16.0) * (near.cos - far.cos)
-  numerator = 2.0 + F64(2).sqrt() * skew
+  numerator = (2.0 + F64(2).sqrt() * skew) / @tension
   golden = (F64(5).sqrt() - 1.0) / 2.0
   denominator = 3.0 * (1.0 + golden * near.cos + (1.0 - golden) * far.cos)
 
