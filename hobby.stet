@@ -47,3 +47,7 @@ pub data Piece { start: Point, start_handle: Point, end_handle: Point, end: Poin
 // Returns the curve from the first knot to the last. Piece i goes from knot i to knot i + 1. A
 // point that's repeated, or is the only one, gets a piece that stays at that point.
 pub fn open_curve(knots: [Knot]) -> List<Piece> { path.open_pieces(knots) }
+
+// Returns the loop through the knots. It has a piece for each knot, and the last piece goes back to
+// the first knot, so don't list that one again.
+pub fn closed_curve(knots: [Knot]) -> List<Piece> { path.closed_pieces(knots) }

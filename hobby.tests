@@ -125,3 +125,52 @@ test "the tension on an open curve's last knot has no effect" {
   knots[4] = knots[4].with_tension(7)
   expect open_curve(knots) == open_curve(manual_knots())
 }
+
+expect closed_curve([]).is_empty()
+expect closed_curve([Knot(2, 5)]) == [dot_at(2, 5)]
+expect closed_curve([Knot(2, 5).pinned(1, 0)]) == [dot_at(2, 5)]
+
+// MetaPost works in fixed point, and prints five places.
+test "a closed curve has MetaPost's handles" {
+  expect_handles(
+    closed_curve(manual_knots()),
+    [
+      [5.18756, -26.8353, 60.36073, -18.40036],
+      [59.87714, 59.889, 57.33896, 81.64203],
+      [22.39987, 98.48387, 4.72404, 84.46368],
+      [13.38637, 60.7165, 26.35591, 59.1351],
+      [39.19409, 26.95198, -4.10555, 21.23804],
+    ],
+    1e-4,
+  )
+}
+
+test "four points of a circle give the circle, with or without a pin along it" {
+  left = each(Knot(-1, 0), Knot(-1, 0).pinned(0, -1))
+  expect_handles(
+    closed_curve([Knot(1, 0), Knot(0, 1), left, Knot(0, -1)]),
+    [
+      [1.0, quarter, quarter, 1.0],
+      [-quarter, 1.0, -1.0, quarter],
+      [-1.0, -quarter, -quarter, -1.0],
+      [quarter, -1.0, 1.0, -quarter],
+    ],
+    1e-14,
+  )
+}
+
+test "two points give a round loop, and not a figure of eight" {
+  pieces = closed_curve([Knot(3, 0), Knot(-3, 0)])
+  expect_handles(pieces, [[3.0, 4.0, -3.0, 4.0], [-3.0, -4.0, 3.0, -4.0]], 1e-14)
+}
+
+test "a loop with a corner is the open curve from that corner and back" {
+  (a, b, c) = (Knot(0, 0), Knot(4, 9).corner(), Knot(8, 1))
+  open = open_curve([b, c, a, b])
+  expect closed_curve([a, b, c]) == [open[2], open[0], open[1]]
+}
+
+test "a loop whose last point is its first has a repeat there" {
+  knots = manual_knots() + [Knot(0, 0)]
+  expect closed_curve(knots) == open_curve(knots) + [dot_at(0, 0)]
+}

@@ -4,6 +4,7 @@
 // The unknown at a knot is the angle from the chord that leaves it to the curve, which Hobby calls
 // theta. At the last knot of a run no chord leaves, so it's measured from the one that arrives.
 import ./plane { Direction, angle_between, turned }
+import ./ring { following, preceding }
 import ./stretch { Stretch }
 import ./tridiagonal { Row }
 
@@ -50,6 +51,26 @@ pub fn run_directions(
   if start_pin is some(pin) { directions[0] = pin }
   if end_pin is some(pin) { directions[last + 1] = pin }
   directions
+}
+
+// Returns a direction for the start of each stretch, in a loop that has no break.
+pub fn ring_directions(stretches: [Stretch]) -> List<Direction> {
+  require stretches.size >= 1
+
+  claim result.size == stretches.size
+
+  size = stretches.size
+  turns = List.filled_by(size, at => {
+    angle_between(stretches[preceding(at, size)].chord, stretches[at].chord)
+  })
+
+  rows = List.filled_by(size, at => {
+    before = stretches[preceding(at, size)]
+    balanced_row(before, stretches[at], turns[at], turns[following(at, size)])
+  })
+
+  angles = tridiagonal.solve_ring(rows)
+  List.filled_by(size, at => turned(stretches[at].chord, angles[at]))
 }
 
 fn pinned_row(stretch: Stretch, pin: Direction?) -> Row? {

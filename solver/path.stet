@@ -3,6 +3,7 @@
 import ../hobby { Knot, Piece }
 import ./balance
 import ./plane { Direction, Point, direction_of }
+import ./ring { following, preceding }
 import ./stretch { Stretch }
 
 pub fn open_pieces(knots: [Knot]) -> List<Piece> {
@@ -19,6 +20,25 @@ pub fn open_pieces(knots: [Knot]) -> List<Piece> {
   pieces
 }
 
+pub fn closed_pieces(knots: [Knot]) -> List<Piece> {
+  if knots.is_empty() { return [] }
+  cut = first_break(knots) else return ring_pieces(knots)
+
+  // From one of its breaks around to the same one, a loop is just an open path.
+  pieces = open_pieces(knots[cut..] + knots[..cut + 1])
+  pieces[knots.size - cut..] + pieces[..knots.size - cut]
+}
+
+fn first_break(knots: [Knot]) -> Size? {
+  for at, knot in knots {
+    if is_break(knots[preceding(at, knots.size)], knot, knots[following(at, knots.size)]) {
+      return at
+    }
+  }
+
+  none
+}
+
 // Both knots of a repeat are breaks, so a stretch of no length is always a run by itself.
 fn is_break(before: Knot, knot: Knot, after: Knot) -> Bool {
   knot.join is not :smooth or knot.point == before.point or knot.point == after.point
@@ -31,6 +51,16 @@ fn run_pieces(run: [Knot]) -> List<Piece> {
   stretches = List.filled_by(run.size - 1, at => Stretch(run[at], run[at + 1]))
   directions = balance.run_directions(stretches, pin_of(run[0]), pin_of(run[run.size - 1]))
   List.filled_by(stretches.size, at => stretches[at].piece(directions[at], directions[at + 1]))
+}
+
+// Draws a loop that has no break.
+fn ring_pieces(knots: [Knot]) -> List<Piece> {
+  require knots.size >= 1
+
+  size = knots.size
+  stretches = List.filled_by(size, at => Stretch(knots[at], knots[following(at, size)]))
+  directions = balance.ring_directions(stretches)
+  List.filled_by(size, at => stretches[at].piece(directions[at], directions[following(at, size)]))
 }
 
 fn pin_of(knot: Knot) -> Direction? {

@@ -23,3 +23,27 @@ pub fn solve(rows: [Row]) -> List<F64> {
 
   values
 }
+
+// Like `solve`, but the unknowns form a ring, in which the first and the last are neighbors.
+pub fn solve_ring(rows: [Row]) -> List<F64> {
+  require rows.size >= 1
+
+  claim result.size == rows.size
+
+  // Cut open at x[0], the ring is a chain with x[0] at both ends. Each unknown is then `base`, its
+  // value if x[0] is 0, plus x[0] times `response`. The first row says what x[0] has to be.
+  size = rows.size
+  var chain = List.filled_by(size + 1, i => if 0 < i < size { rows[i] } else { Row {} })
+  base = solve(chain)
+  for i in 0..=size {
+    chain[i].total = if 0 < i < size { 0.0 } else { 1.0 }
+  }
+
+  response = solve(chain)
+
+  row = rows[0]
+  first = (row.total - row.previous * base[size - 1] - row.next * base[1])
+    / (row.own + row.previous * response[size - 1] + row.next * response[1])
+
+  List.filled_by(size, i => base[i] + first * response[i])
+}

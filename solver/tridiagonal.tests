@@ -18,3 +18,14 @@ test "solve finds the values that the rows were made from" (unknowns: List<Unkno
   values = solve(rows)
   for i, unknown in unknowns { expect values[i].is_near(F64(unknown.value), 1e-11) }
 }
+
+test "solve_ring finds the values that the rows were made from" (unknowns: List<Unknown>) {
+  size = unknowns.size
+  if size == 0 { return }
+  rows = List.filled_by(size, i => {
+    unknowns[i].row(unknowns[(i + size - 1) % size].value, unknowns[(i + 1) % size].value)
+  })
+
+  values = solve_ring(rows)
+  for i, unknown in unknowns { expect values[i].is_near(F64(unknown.value), 1e-11) }
+}
