@@ -5,6 +5,10 @@ pub module
 import ./solver/path
 import ./solver/plane
 
+// The loosest that a stretch can be, as in METAFONT. Not far below it, the equations for the
+// directions may have no solution.
+pub const min_tension = 0.75
+
 // This is std's `vectors.Vec2<F64>`, which has an `x` and a `y`.
 pub type Point = plane.Point
 
@@ -44,10 +48,56 @@ pub fn Knot.with_tension(self, tension: F64) -> Knot { Knot { ..self, tension } 
 // `end_handle`.
 pub data Piece { start: Point, start_handle: Point, end_handle: Point, end: Point }
 
+// Why a curve can't be drawn. The number is the knot's position in the list, counting from 0.
+pub type Problem =
+  | bad_point(Size)
+  | bad_direction(Size)
+  | bad_tension(Size)
+  // A handle, or the distance to it or to the next knot, is more than an F64 can hold.
+  | overflow
+
+Problem is Shown {
+  fn text(self) -> Text {
+    match self {
+      :bad_point(at) => "knot {at} needs finite coordinates"
+      :bad_direction(at) => "knot {at} needs a pinned direction that is finite and isn't zero"
+      :bad_tension(at) => "knot {at} needs a finite tension of at least {min_tension}"
+      :overflow => "the curve is too large for 64-bit floats"
+    }
+  }
+}
+
 // Returns the curve from the first knot to the last. Piece i goes from knot i to knot i + 1. A
 // point that's repeated, or is the only one, gets a piece that stays at that point.
-pub fn open_curve(knots: [Knot]) -> List<Piece> { path.open_pieces(knots) }
+pub fn open_curve(knots: [Knot]) -> List<Piece> fails Problem {
+  check_knots(knots)
+  pieces = path.open_pieces(knots)
+  check_handles(pieces)
+  pieces
+}
 
 // Returns the loop through the knots. It has a piece for each knot, and the last piece goes back to
 // the first knot, so don't list that one again.
-pub fn closed_curve(knots: [Knot]) -> List<Piece> { path.closed_pieces(knots) }
+pub fn closed_curve(knots: [Knot]) -> List<Piece> fails Problem {
+  check_knots(knots)
+  pieces = path.closed_pieces(knots)
+  check_handles(pieces)
+  pieces
+}
+
+fn check_knots(knots: [Knot]) fails Problem {
+  for at, knot in knots {
+    if not knot.point.is_finite() { fail :bad_point(at) }
+    if knot.join is :pinned(vector) and (not vector.is_finite() or vector == Point.zero()) {
+      fail :bad_direction(at)
+    }
+
+    if not (knot.tension.is_finite() and knot.tension >= min_tension) { fail :bad_tension(at) }
+  }
+}
+
+fn check_handles(pieces: [Piece]) fails Problem {
+  for piece in pieces {
+    if not (piece.start_handle.is_finite() and piece.end_handle.is_finite()) { fail :overflow }
+  }
+}

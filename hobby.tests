@@ -174,3 +174,57 @@ test "a loop whose last point is its first has a repeat there" {
   knots = manual_knots() + [Knot(0, 0)]
   expect closed_curve(knots) == open_curve(knots) + [dot_at(0, 0)]
 }
+
+test "a point that isn't finite is refused" {
+  bad = each(F64.nan(), F64.infinity(), -F64.infinity())
+  knots = [Knot(0, 0), each(Knot(bad, 1), Knot(1, bad))]
+  expect open_curve(knots) fails :bad_point(1)
+  expect closed_curve(knots) fails :bad_point(1)
+}
+
+test "a pin with no direction is refused" {
+  (dx, dy) = each((0.0, 0.0), (-0.0, 0.0), (F64.nan(), 1.0), (1.0, F64.infinity()))
+  knots = [Knot(0, 0).pinned(dx, dy), Knot(1, 1)]
+  expect open_curve(knots) fails :bad_direction(0)
+  expect closed_curve(knots) fails :bad_direction(0)
+}
+
+test "a tension that's too low or isn't finite is refused, even where it would have no effect" {
+  tension = each(0.7499, 0.0, -1.0, F64.nan(), F64.infinity())
+  knots = [Knot(0, 0), Knot(1, 1), Knot(2, 0).with_tension(tension)]
+  expect open_curve(knots) fails :bad_tension(2)
+  expect closed_curve(knots) fails :bad_tension(2)
+}
+
+test "a curve that leaves the range of floats is refused" {
+  knots = each(
+    [Knot(-1e308, 0), Knot(1e308, 0)],
+    [Knot(0, 0), Knot(1.5e308, 1.5e308)],
+    [Knot(1.7e308, 0).pinned(1, 0), Knot(1.7e308, 1e308)],
+  )
+
+  expect open_curve(knots) fails :overflow
+  expect closed_curve(knots) fails :overflow
+}
+
+test "sizes and tensions from both ends of the range of floats can be mixed" {
+  (tight, tighter) = (each(0.75, F64.max_value()), each(0.75, F64.max_value()))
+  knots = [
+    Knot(0, 0).with_tension(tight),
+    Knot(5e-324, 0).with_tension(tighter),
+    Knot(1e307, 1e307).with_tension(tight),
+    Knot(0, 5e-324).with_tension(tighter),
+  ]
+
+  expect open_curve(knots).size == 3
+  expect closed_curve(knots).size == 4
+}
+
+fn message(problem: Problem) -> Text { "{problem}" }
+
+test message {
+  :bad_point(3)     => "knot 3 needs finite coordinates"
+  :bad_direction(0) => "knot 0 needs a pinned direction that is finite and isn't zero"
+  :bad_tension(1)   => "knot 1 needs a finite tension of at least 0.75"
+  :overflow         => "the curve is too large for 64-bit floats"
+}
