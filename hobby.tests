@@ -1,4 +1,4 @@
-import ./helpers { expect_handles, knots_at }
+import ./tests/helpers { expect_handles, knots_at }
 
 // The five points that the MetaPost manual uses to introduce curves.
 fn manual_knots() -> List<Knot> {

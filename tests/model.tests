@@ -1,0 +1,149 @@
+// Compares the package with a slow, plain version of Hobby's method. The model doesn't split the
+// path. It has two unknown angles for each piece, and solves for them all in one dense system.
+import hobby { Knot, Point }
+import math { pi }
+
+import ./helpers { Sketch, curve, expect_handles, knots_of }
+
+type Model { knots: List<Knot>, is_closed: Bool }
+
+fn Model.count(self) -> Int {
+  if @is_closed or @knots.size < 2 { @knots.size } else { @knots.size - 1 }
+}
+
+// Positions wrap around.
+fn Model.knot(self, at: Int) -> Knot { @knots[at.floor_mod(@knots.size)] }
+fn Model.chord(self, at: Int) -> Point { @knot(at + 1).point - @knot(at).point }
+fn Model.is_dot(self, at: Int) -> Bool { @chord(at).length() == 0.0 }
+
+// These are the columns of a piece's two angles with its chord.
+fn Model.theta(self, at: Int) -> Int { 2 * at.floor_mod(@count()) }
+fn Model.phi(self, at: Int) -> Int { @theta(at) + 1 }
+
+// Whether nothing says which way the curve goes at a knot.
+fn Model.is_free(self, at: Int) -> Bool {
+  is_end = not @is_closed and (at == 0 or at == @count())
+  match @knot(at).join {
+    :pinned(_) => false
+    :corner => true
+    :smooth => is_end or @is_dot(at - 1) or @is_dot(at)
+  }
+}
+
+// The sum of the terms, each a column and its factor, equals the total.
+type Equation { terms: List<(Int, F64)>, total: F64 = 0.0 }
+
+// The mock curvature of a piece, at the end whose angle is in the column `near`.
+fn Model.curvature(self, at: Int, near: Int) -> List<(Int, F64)> {
+  (tension, length) = (@knot(at).tension, @chord(at).length())
+  [
+    (@theta(at), 2.0 * tension / length),
+    (@phi(at), 2.0 * tension / length),
+    (near, -6.0 * tension * tension / length),
+  ]
+}
+
+fn equal(left: List<(Int, F64)>, right: List<(Int, F64)>) -> Equation {
+  Equation { terms: left + right.map(((column, factor)) => (column, -factor)) }
+}
+
+fn fixed(column: Int, total: F64) -> Equation { Equation { terms: [(column, 1.0)], total } }
+
+fn Model.start_equation(self, at: Int) -> Equation {
+  if @is_dot(at) or (@is_free(at) and @is_free(at + 1)) { return fixed(@theta(at), 0.0) }
+  if @knot(at).join is :pinned(pin) { return fixed(@theta(at), turn(@chord(at), pin)) }
+  if @is_free(at) {
+    return equal(@curvature(at, @theta(at)), @curvature(at, @phi(at)))
+  }
+
+  Equation {
+    terms: [(@phi(at - 1), 1.0), (@theta(at), 1.0)],
+    total: -turn(@chord(at - 1), @chord(at)),
+  }
+}
+
+fn Model.end_equation(self, at: Int) -> Equation {
+  if @is_dot(at) { return fixed(@phi(at), 0.0) }
+  if @knot(at + 1).join is :pinned(pin) { return fixed(@phi(at), -turn(@chord(at), pin)) }
+  other = if @is_free(at + 1) { at } else { at + 1 }
+  equal(@curvature(at, @phi(at)), @curvature(other, @theta(other)))
+}
+
+// The vectors have whole coordinates, so a U-turn is found exactly.
+fn turn(from: Point, to: Point) -> F64 {
+  if from.cross(to) == 0.0 and from.dot(to) < 0.0 { pi } else { from.cross(to).atan2(from.dot(to)) }
+}
+
+// Gauss-Jordan elimination, with the largest pivot first.
+fn solve_dense(equations: [Equation]) -> List<F64> {
+  size = equations.size
+  var rows = equations.map(equation => {
+    var row = List.filled(size, 0.0)
+    for (column, factor) in equation.terms { row[column] += factor }
+    row.push(equation.total)
+    row
+  })
+
+  for column in 0..size {
+    best = rows[column..].find_max_by(row => row[column].abs()) else panic("no rows are left")
+    rows.swap(column, column + best)
+    pivot_row = rows[column].map(entry => entry / rows[column][column])
+    for edit row in rows {
+      factor = row[column]
+      for at in 0..=size { row[at] -= factor * pivot_row[at] }
+    }
+
+    rows[column] = pivot_row
+  }
+
+  rows.map(row => row[size])
+}
+
+fn velocity(theta: F64, phi: F64, tension: F64) -> F64 {
+  (root_2, root_5) = (F64(2).sqrt(), F64(5).sqrt())
+  sines = (theta.sin() - phi.sin() / 16.0) * (phi.sin() - theta.sin() / 16.0)
+  above = 2.0 + root_2 * sines * (theta.cos() - phi.cos())
+  below = 1.0 + (root_5 - 1.0) / 2.0 * theta.cos() + (3.0 - root_5) / 2.0 * phi.cos()
+  min((above / (3.0 * below * tension)).abs(), 4.0)
+}
+
+fn Model.handles(self) -> List<[F64; 4]> {
+  var equations = List<Equation>()
+  for at in 0..@count() { equations.extend([@start_equation(at), @end_equation(at)]) }
+  angles = solve_dense(equations)
+
+  List.filled_by(@count(), at => {
+    (theta, phi) = (angles[@theta(at)], angles[@phi(at)])
+    (from, to, chord) = (@knot(at), @knot(at + 1), @chord(at))
+    heading = chord.y.atan2(chord.x)
+    out = velocity(theta, phi, from.tension) * chord.length()
+    back = velocity(phi, theta, from.tension) * chord.length()
+    [
+      from.point.x + out * (heading + theta).cos(),
+      from.point.y + out * (heading + theta).sin(),
+      to.point.x - back * (heading - phi).cos(),
+      to.point.y - back * (heading - phi).sin(),
+    ]
+  })
+}
+
+test "the curve is the one that the model finds" (sketch: Sketch, is_closed: Bool) {
+  knots = knots_of(sketch)
+  expect_handles(curve(knots, is_closed), Model { knots, is_closed }.handles(), 1e-9)
+}
+
+test "so is a curve that has no pins or corners" (sketch: Sketch, is_closed: Bool) {
+  knots = knots_of(sketch.map(mark => helpers.Mark { ..mark, style: 0 }))
+  expect_handles(curve(knots, is_closed), Model { knots, is_closed }.handles(), 1e-9)
+}
+
+// Three points in a row and one beside them make every kind of tie.
+test "every path of four knots from a few points and joins matches the model" {
+  points = [Knot(0, 0), Knot(2, 0), Knot(3, 0), Knot(1, 2)]
+  choices = points + points.map(knot => knot.pinned(-1, 0)) + [Knot(2, 0).corner()]
+  is_closed = each(false, true)
+  for code in 0..choices.size.pow(4) {
+    knots = List.filled_by(4, at => choices[code / choices.size.pow(at) % choices.size])
+    expect_handles(curve(knots, is_closed), Model { knots, is_closed }.handles(), 1e-9)
+  }
+}
