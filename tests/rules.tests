@@ -1,0 +1,96 @@
+// Tries the rules in NOTES.md on generated paths, looking only at the pieces that come back.
+import arrays
+import hobby { Knot, Piece, Point }
+
+import ./helpers { Mark, Sketch, curve, expect_handles, is_near, knots_of }
+
+fn unit(vector: Point) -> Point { vector.normalize() else panic("a handle is on its endpoint") }
+fn leaving(piece: Piece) -> Point { unit(piece.start_handle - piece.start) }
+fn arriving(piece: Piece) -> Point { unit(piece.end - piece.end_handle) }
+fn is_dot(piece: Piece) -> Bool { piece.start == piece.end }
+
+fn handles_of(pieces: [Piece]) -> List<[F64; 4]> {
+  pieces.map(p => [p.start_handle.x, p.start_handle.y, p.end_handle.x, p.end_handle.y])
+}
+
+test "one piece joins each point to the next" (sketch: Sketch, is_closed: Bool) {
+  knots = knots_of(sketch)
+  pieces = curve(knots, is_closed)
+  expect pieces.size == if is_closed or knots.size < 2 { knots.size } else { knots.size - 1 }
+  for at, piece in pieces {
+    expect piece.start == knots[at].point and piece.end == knots[(at + 1) % knots.size].point
+  }
+}
+
+test "directions match, except at a corner or a repeat" (sketch: Sketch, is_closed: Bool) {
+  knots = knots_of(sketch)
+  pieces = curve(knots, is_closed)
+  for at, after in pieces {
+    if at == 0 and not is_closed { continue }
+    before = pieces[(at - 1).floor_mod(pieces.size)]
+    if knots[at].join is :corner or is_dot(before) or is_dot(after) { continue }
+    expect is_near(arriving(before), leaving(after), 1e-11)
+  }
+}
+
+test "the curve goes the way that it's pinned" (sketch: Sketch, is_closed: Bool) {
+  knots = knots_of(sketch)
+  for at, piece in curve(knots, is_closed) {
+    if is_dot(piece) { continue }
+    if knots[at].join is :pinned(pin) { expect is_near(leaving(piece), unit(pin), 1e-11) }
+    if knots[(at + 1) % knots.size].join is :pinned(pin) {
+      expect is_near(arriving(piece), unit(pin), 1e-11)
+    }
+  }
+}
+
+// An edit here replaces a whole side, so it may move, add or remove any number of knots.
+test "no edit reaches past a pin" (left: Sketch, mark: Mark, right: Sketch, edited: Sketch) {
+  (before, after, other) = (knots_of(left), knots_of(right), knots_of(edited))
+  pin = knots_of([Mark { ..mark, style: 4 }])
+  if pin[0].join is not :pinned(_) { return }
+
+  pieces = hobby.open_curve(before + pin + after)
+  expect hobby.open_curve(before + pin + other)[..before.size] == pieces[..before.size]
+  expect hobby.open_curve(other + pin + after).last_items(after.size)
+    == pieces.last_items(after.size)
+}
+
+test "a loop is the same whichever knot is listed first" (sketch: Sketch, pick: u8) {
+  knots = knots_of(sketch)
+  if knots.is_empty() { return }
+  first = Int(pick) % knots.size
+  pieces = hobby.closed_curve(knots)
+  expected = handles_of(pieces[first..] + pieces[..first])
+  expect_handles(hobby.closed_curve(knots[first..] + knots[..first]), expected, 1e-9)
+}
+
+test "a huge or tiny sketch has the same shape" (sketch: Sketch, is_closed: Bool) {
+  knots = knots_of(sketch)
+  scale = F64(1).ldexp(each(-1000, 1000))
+  scaled = curve(knots.map(knot => Knot { ..knot, point: knot.point * scale }), is_closed)
+  expected = handles_of(curve(knots, is_closed)).map(row => arrays.map(row, x => x * scale))
+  expect_handles(scaled, expected, 1e-9 * scale)
+}
+
+// Any floats at all, from their bits.
+type RawKnot { x: u64, y: u64, pin: (u64, u64)?, tension: u64 }
+
+test "valid knots within 1e307 of zero are never refused" (raw: List<RawKnot>, is_closed: Bool) {
+  var knots = List<Knot>()
+  for item in raw {
+    var knot = Knot(F64.from_bits(item.x), F64.from_bits(item.y))
+    if not (knot.point.x.abs() <= 1e307 and knot.point.y.abs() <= 1e307) { continue }
+
+    tension = F64.from_bits(item.tension)
+    if tension.is_finite() and tension >= 0.75 { knot = knot.with_tension(tension) }
+    if item.pin is some((x, y)) {
+      pin = Point { x: F64.from_bits(x), y: F64.from_bits(y) }
+      if pin.is_finite() and pin != Point.zero() { knot = knot.pinned(pin.x, pin.y) }
+    }
+
+    knots.push(knot)
+  }
+
+  expect curve(knots, is_closed).all(p => p.start_handle.is_finite() and p.end_handle.is_finite())
+}
