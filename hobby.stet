@@ -5,6 +5,8 @@ pub module
 import ./solver/path
 import ./solver/plane
 
+must not panic
+
 // The loosest that a stretch can be, as in METAFONT. Not far below it, the equations for the
 // directions may have no solution.
 pub const min_tension = 0.75
@@ -70,6 +72,14 @@ Problem is Shown {
 // Returns the curve from the first knot to the last. Piece i goes from knot i to knot i + 1. A
 // point that's repeated, or is the only one, gets a piece that stays at that point.
 pub fn open_curve(knots: [Knot]) -> List<Piece> fails Problem {
+  claim if succeeds {
+    result.size == if knots.size < 2 { knots.size } else { knots.size - 1 }
+      and joins_up(result, knots)
+      and result.all(piece => piece.is_finite())
+  }
+
+  claim if knots.all(knot => knot.is_valid()) { succeeds or fails :overflow } else { fails }
+
   check_knots(knots)
   pieces = path.open_pieces(knots)
   check_handles(pieces)
@@ -79,6 +89,12 @@ pub fn open_curve(knots: [Knot]) -> List<Piece> fails Problem {
 // Returns the loop through the knots. It has a piece for each knot, and the last piece goes back to
 // the first knot, so don't list that one again.
 pub fn closed_curve(knots: [Knot]) -> List<Piece> fails Problem {
+  claim if succeeds {
+    result.size == knots.size and joins_up(result, knots) and result.all(piece => piece.is_finite())
+  }
+
+  claim if knots.all(knot => knot.is_valid()) { succeeds or fails :overflow } else { fails }
+
   check_knots(knots)
   pieces = path.closed_pieces(knots)
   check_handles(pieces)
@@ -99,5 +115,29 @@ fn check_knots(knots: [Knot]) fails Problem {
 fn check_handles(pieces: [Piece]) fails Problem {
   for piece in pieces {
     if not (piece.start_handle.is_finite() and piece.end_handle.is_finite()) { fail :overflow }
+  }
+}
+
+// The claims above are written in terms of these definitions, which are never compiled.
+
+pub spec fn Knot.is_valid(self) -> Bool {
+  @point.x.is_finite()
+    and @point.y.is_finite()
+    and @tension.is_finite()
+    and @tension >= 0.75
+    and if @join is :pinned(v) {
+      v.x.is_finite() and v.y.is_finite() and (v.x != 0.0 or v.y != 0.0)
+    }
+}
+
+pub spec fn Piece.is_finite(self) -> Bool {
+  @start.is_finite() and @start_handle.is_finite() and @end_handle.is_finite() and @end.is_finite()
+}
+
+// Each piece goes from its own knot to the next one, or from the last knot to the first.
+pub spec fn joins_up(pieces: [Piece], knots: [Knot]) -> Bool {
+  pieces.size <= knots.size and every at, piece in pieces {
+    identical(piece.start, knots[at].point)
+      and identical(piece.end, knots[if at + 1 < knots.size { at + 1 } else { 0 }].point)
   }
 }

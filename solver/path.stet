@@ -1,16 +1,23 @@
 // Splits a path into runs, and draws each run from its own knots alone. A run goes from one break
 // to the next, and a break is a knot where the two sides of the curve aren't balanced together.
-import ../hobby { Knot, Piece }
+import ../hobby { Knot, Piece, joins_up }
 import ./balance
 import ./plane { Direction, Point, direction_of }
 import ./ring { following, preceding }
 import ./stretch { Stretch }
 
 pub fn open_pieces(knots: [Knot]) -> List<Piece> {
+  claim result.size == if knots.size < 2 { knots.size } else { knots.size - 1 }
+  claim joins_up(result, knots)
+
   if knots is [only] { return [dot(only.point, only.point)] }
 
   var pieces = List<Piece>(), start = 0
   for end in 1..knots.size {
+    invariant start < end and pieces.size == start
+    invariant if end == knots.size { start == end - 1 }
+    invariant joins_up(pieces, knots)
+
     if end == knots.size - 1 or is_break(knots[end - 1], knots[end], knots[end + 1]) {
       pieces.extend(run_pieces(knots[start..end + 1]))
       start = end
@@ -21,6 +28,8 @@ pub fn open_pieces(knots: [Knot]) -> List<Piece> {
 }
 
 pub fn closed_pieces(knots: [Knot]) -> List<Piece> {
+  claim result.size == knots.size and joins_up(result, knots)
+
   if knots.is_empty() { return [] }
   cut = first_break(knots) else return ring_pieces(knots)
 
@@ -47,6 +56,8 @@ fn is_break(before: Knot, knot: Knot, after: Knot) -> Bool {
 fn run_pieces(run: [Knot]) -> List<Piece> {
   require run.size >= 2
 
+  claim result.size == run.size - 1 and joins_up(result, run)
+
   if run is [from, to] and from.point == to.point { return [dot(from.point, to.point)] }
   stretches = List.filled_by(run.size - 1, at => Stretch(run[at], run[at + 1]))
   directions = balance.run_directions(stretches, pin_of(run[0]), pin_of(run[run.size - 1]))
@@ -56,6 +67,8 @@ fn run_pieces(run: [Knot]) -> List<Piece> {
 // Draws a loop that has no break.
 fn ring_pieces(knots: [Knot]) -> List<Piece> {
   require knots.size >= 1
+
+  claim result.size == knots.size and joins_up(result, knots)
 
   size = knots.size
   stretches = List.filled_by(size, at => Stretch(knots[at], knots[following(at, size)]))
