@@ -1,5 +1,8 @@
 // Splits a path into runs, and draws each run from its own knots alone. A run goes from one break
 // to the next, and a break is a knot where the two sides of the curve aren't balanced together.
+
+part locality
+
 import ../hobby { Knot, Piece, joins_up }
 import ./balance
 import ./plane { Direction, Point, direction_of }
@@ -9,6 +12,7 @@ import ./stretch { Stretch }
 pub fn open_pieces(knots: [Knot]) -> List<Piece> {
   claim result.size == if knots.size < 2 { knots.size } else { knots.size - 1 }
   claim joins_up(result, knots)
+  claim draws_each_run(result, knots)
 
   if knots is [only] { return [dot(only.point, only.point)] }
 
@@ -17,6 +21,9 @@ pub fn open_pieces(knots: [Knot]) -> List<Piece> {
     invariant start < end and pieces.size == start
     invariant if end == knots.size { start == end - 1 }
     invariant joins_up(pieces, knots)
+    invariant knots.size == 0 or is_boundary(knots, start)
+    invariant every at in start + 1..end { not is_boundary(knots, at) }
+    invariant draws_each_run(pieces, knots)
 
     if end == knots.size - 1 or is_break(knots[end - 1], knots[end], knots[end + 1]) {
       pieces.extend(run_pieces(knots[start..end + 1]))

@@ -1,0 +1,32 @@
+// The laws that compare two calls. This file has no "pub module" line, so users can't import it.
+import ./hobby { Knot, open_curve }
+import ./solver/path
+
+// Two paths agree up to and including a pinned knot. Whatever follows it in each, their pieces up
+// to that knot are the same, bit for bit.
+pub proof fn later_edits_stop_at_a_pin(knots: [Knot], edited: [Knot], pin: Size) {
+  require pin < knots.size, pin < edited.size, knots[pin].join is :pinned(_)
+  require identical(knots[..pin + 1], edited[..pin + 1])
+
+  claim if open_curve(knots) returns pieces {
+    if open_curve(edited) returns redrawn { identical(pieces[..pin], redrawn[..pin]) }
+  }
+
+  if pin > 0 {
+    path.section_stands_alone(knots, 0, pin)
+    path.section_stands_alone(edited, 0, pin)
+  }
+}
+
+// The same for edits before a pinned knot, which may have moved it to another position in the list.
+pub proof fn earlier_edits_stop_at_a_pin(knots: [Knot], pin: Size, edited: [Knot], moved: Size) {
+  require pin < knots.size - 1, moved < edited.size, knots[pin].join is :pinned(_)
+  require identical(knots[pin..], edited[moved..])
+
+  claim if open_curve(knots) returns pieces {
+    if open_curve(edited) returns redrawn { identical(pieces[pin..], redrawn[moved..]) }
+  }
+
+  path.section_stands_alone(knots, pin, knots.size - 1)
+  path.section_stands_alone(edited, moved, edited.size - 1)
+}
