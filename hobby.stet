@@ -78,6 +78,10 @@ pub fn open_curve(knots: [Knot]) -> List<Piece> fails Problem {
       and result.all(piece => piece.is_finite())
   }
 
+  claim if succeeds {
+    has_no_stray_kink(result, knots) and follows_pins(result, knots)
+  }
+
   claim if knots.all(knot => knot.is_valid()) { succeeds or fails :overflow } else { fails }
 
   check_knots(knots)
@@ -91,6 +95,14 @@ pub fn open_curve(knots: [Knot]) -> List<Piece> fails Problem {
 pub fn closed_curve(knots: [Knot]) -> List<Piece> fails Problem {
   claim if succeeds {
     result.size == knots.size and joins_up(result, knots) and result.all(piece => piece.is_finite())
+  }
+
+  claim if succeeds {
+    has_no_stray_kink(result, knots) and follows_pins(result, knots)
+  }
+
+  claim if succeeds and knots.size > 0 {
+    flows_through(result[knots.size - 1], knots[0], result[0])
   }
 
   claim if knots.all(knot => knot.is_valid()) { succeeds or fails :overflow } else { fails }
@@ -139,5 +151,48 @@ pub spec fn joins_up(pieces: [Piece], knots: [Knot]) -> Bool {
   pieces.size <= knots.size and every at, piece in pieces {
     identical(piece.start, knots[at].point)
       and identical(piece.end, knots[if at + 1 < knots.size { at + 1 } else { 0 }].point)
+  }
+}
+
+// This covers each knot but the first. A closed curve has a separate claim for that one.
+pub spec fn has_no_stray_kink(pieces: [Piece], knots: [Knot]) -> Bool {
+  pieces.size <= knots.size
+    and every at in 1..pieces.size { flows_through(pieces[at - 1], knots[at], pieces[at]) }
+}
+
+// Unless the knot is a corner or a repeat, the pieces on its two sides go the same way there.
+pub spec fn flows_through(before: Piece, knot: Knot, after: Piece) -> Bool {
+  knot.join is :corner
+    or before.start == before.end
+    or after.start == after.end
+    or any direction: Point {
+      before.arrives_along(direction) and after.leaves_along(direction)
+    }
+}
+
+// Each piece that isn't a repeat goes the pinned way at whichever of its ends are pinned.
+pub spec fn follows_pins(pieces: [Piece], knots: [Knot]) -> Bool {
+  pieces.size <= knots.size and every at, piece in pieces {
+    piece.follows(knots[at], knots[if at + 1 < knots.size { at + 1 } else { 0 }])
+  }
+}
+
+pub spec fn Piece.follows(self, from: Knot, to: Knot) -> Bool {
+  if @start != @end {
+    (if from.join is :pinned(vector) { @leaves_along(plane.direction_of(vector)) })
+      and (if to.join is :pinned(vector) { @arrives_along(plane.direction_of(vector)) })
+  }
+}
+
+// The first handle is some distance ahead of the start in this direction, rounded as floats are.
+pub spec fn Piece.leaves_along(self, direction: Point) -> Bool {
+  any distance: F64 {
+    not (distance < 0.0) and identical(@start_handle, @start + direction * distance)
+  }
+}
+
+pub spec fn Piece.arrives_along(self, direction: Point) -> Bool {
+  any distance: F64 {
+    not (distance < 0.0) and identical(@end_handle, @end - direction * distance)
   }
 }

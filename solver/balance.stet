@@ -18,6 +18,8 @@ pub fn run_directions(
   require stretches.size >= 1
 
   claim result.size == stretches.size + 1
+  claim if start_pin is some(pin) { identical(result[0], pin) }
+  claim if end_pin is some(pin) { identical(result[stretches.size], pin) }
 
   last = stretches.size - 1
 

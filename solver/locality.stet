@@ -52,17 +52,11 @@ pub proof fn section_stands_alone(knots: [Knot], first: Size, last: Size) {
   require first == 0 or knots[first].join is :pinned(_)
   require last == knots.size - 1 or knots[last].join is :pinned(_)
 
-  claim if open_pieces(knots) returns whole {
-    if open_pieces(knots[first..last + 1]) returns alone { identical(whole[first..last], alone) }
-  }
+  claim identical(open_pieces(knots)[first..last], open_pieces(knots[first..last + 1]))
 
-  section = knots[first..last + 1]
-  if open_pieces(knots) returns whole {
-    if open_pieces(section) returns alone {
-      prove every at in first..last { identical(whole[at], alone[at - first]) } by {
-        same_piece(knots, whole, first, last, alone, at)
-      }
-    }
+  (whole, alone) = (open_pieces(knots), open_pieces(knots[first..last + 1]))
+  prove every at in first..last { identical(whole[at], alone[at - first]) } by {
+    same_piece(knots, whole, first, last, alone, at)
   }
 }
 
@@ -74,6 +68,7 @@ proof fn same_piece(
   alone: [Piece],
   at: Size,
 ) {
+  require knots.size <= 1 << 48
   require first <= at < last, is_boundary(knots, first), is_boundary(knots, last)
   require whole.size == knots.size - 1, draws_each_run(whole, knots)
   require alone.size == last - first, draws_each_run(alone, knots[first..last + 1])

@@ -3,7 +3,7 @@
 
 part locality
 
-import ../hobby { Knot, Piece, joins_up }
+import ../hobby { Knot, Piece, flows_through, follows_pins, has_no_stray_kink, joins_up }
 import ./balance
 import ./plane { Direction, Point, direction_of }
 import ./ring { following, preceding }
@@ -12,9 +12,10 @@ import ./stretch { Stretch }
 pub fn open_pieces(knots: [Knot]) -> List<Piece> {
   claim result.size == if knots.size < 2 { knots.size } else { knots.size - 1 }
   claim joins_up(result, knots)
+  claim has_no_stray_kink(result, knots) and follows_pins(result, knots)
   claim draws_each_run(result, knots)
 
-  if knots is [only] { return [dot(only.point, only.point)] }
+  if knots is [only] { return run_pieces([only, only]) }
 
   var pieces = List<Piece>(), start = 0
   for end in 1..knots.size {
@@ -23,6 +24,7 @@ pub fn open_pieces(knots: [Knot]) -> List<Piece> {
     invariant joins_up(pieces, knots)
     invariant knots.size == 0 or is_boundary(knots, start)
     invariant every at in start + 1..end { not is_boundary(knots, at) }
+    invariant has_no_stray_kink(pieces, knots) and follows_pins(pieces, knots)
     invariant draws_each_run(pieces, knots)
 
     if end == knots.size - 1 or is_break(knots[end - 1], knots[end], knots[end + 1]) {
@@ -36,6 +38,8 @@ pub fn open_pieces(knots: [Knot]) -> List<Piece> {
 
 pub fn closed_pieces(knots: [Knot]) -> List<Piece> {
   claim result.size == knots.size and joins_up(result, knots)
+  claim has_no_stray_kink(result, knots) and follows_pins(result, knots)
+  claim if knots.size > 0 { flows_through(result[knots.size - 1], knots[0], result[0]) }
 
   if knots.is_empty() { return [] }
   cut = first_break(knots) else return ring_pieces(knots)
@@ -46,6 +50,12 @@ pub fn closed_pieces(knots: [Knot]) -> List<Piece> {
 }
 
 fn first_break(knots: [Knot]) -> Size? {
+  claim match result {
+    some(at) => at < knots.size
+      and is_break(knots[preceding(at, knots.size)], knots[at], knots[following(at, knots.size)])
+    none => every knot in knots { knot.join is :smooth }
+  }
+
   for at, knot in knots {
     if is_break(knots[preceding(at, knots.size)], knot, knots[following(at, knots.size)]) {
       return at
@@ -62,8 +72,11 @@ fn is_break(before: Knot, knot: Knot, after: Knot) -> Bool {
 
 fn run_pieces(run: [Knot]) -> List<Piece> {
   require run.size >= 2
+  proved require every at in 1..run.size - 1 { run[at].join is :smooth }
 
   claim result.size == run.size - 1 and joins_up(result, run)
+  claim has_no_stray_kink(result, run)
+  claim every at, piece in result { piece.follows(run[at], run[at + 1]) }
 
   if run is [from, to] and from.point == to.point { return [dot(from.point, to.point)] }
   stretches = List.filled_by(run.size - 1, at => Stretch(run[at], run[at + 1]))
@@ -74,8 +87,11 @@ fn run_pieces(run: [Knot]) -> List<Piece> {
 // Draws a loop that has no break.
 fn ring_pieces(knots: [Knot]) -> List<Piece> {
   require knots.size >= 1
+  proved require every knot in knots { knot.join is :smooth }
 
   claim result.size == knots.size and joins_up(result, knots)
+  claim has_no_stray_kink(result, knots) and follows_pins(result, knots)
+  claim if knots.size > 0 { flows_through(result[knots.size - 1], knots[0], result[0]) }
 
   size = knots.size
   stretches = List.filled_by(size, at => Stretch(knots[at], knots[following(at, size)]))

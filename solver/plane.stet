@@ -14,6 +14,14 @@ pub fn direction_of(vector: Vec2<F64>) -> Direction {
   scaled / scaled.length()
 }
 
+// Returns the length of a finite vector that isn't zero, even if its square is out of range.
+pub fn length_of(vector: Vec2<F64>) -> F64 {
+  claim not (result < 0.0)
+
+  largest = vector.max_abs_component()
+  largest * (vector / largest).length()
+}
+
 // Returns the angle to turn through, in radians, over -pi and up to pi.
 pub fn angle_between(from: Direction, to: Direction) -> F64 {
   (sine, cosine) = (from.cross(to), from.dot(to))

@@ -6,6 +6,11 @@ test "a vector's direction doesn't depend on its size" {
   expect direction.x.is_near(0.6, 1e-15) and direction.y.is_near(-0.8, 1e-15)
 }
 
+test "a vector's length is right at any size" {
+  size = each(1.0, 5e-324, 1e-200, 1e200, 3e307)
+  expect length_of(vec2(3.0 * size, -4.0 * size)).is_near(5.0 * size, 1e-15 * size)
+}
+
 test "a U-turn always goes the same way" (x: i8, y: i8, times: u8) {
   if x == 0 and y == 0 { return }
   out = vec2(F64(x), F64(y))
