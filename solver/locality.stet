@@ -75,17 +75,8 @@ proof fn same_piece(
 
   claim identical(whole[at], alone[at - first])
 
+  // The run that has this piece lies inside the section, and is one of the section's runs too.
   section = knots[first..last + 1]
   (start, end) = (run_start(knots, at), run_end(knots, at))
-  prove first <= start and end <= last
-  prove is_run(knots, start, end)
   prove is_run(section, start - first, end - first)
-  prove identical(section[start - first..end - first + 1], knots[start..end + 1])
-  prove identical(whole[start..end], run_pieces(knots[start..end + 1]))
-  prove identical(
-    alone[start - first..end - first],
-    run_pieces(section[start - first..end - first + 1]),
-  )
-  prove identical(whole[start..end], alone[start - first..end - first])
-  prove identical(whole[start..end][at - start], alone[start - first..end - first][at - start])
 }

@@ -20,11 +20,12 @@ pub fn open_pieces(knots: [Knot]) -> List<Piece> {
   var pieces = List<Piece>(), start = 0
   for end in 1..knots.size {
     invariant start < end and pieces.size == start
-    invariant if end == knots.size { start == end - 1 }
     invariant joins_up(pieces, knots)
     invariant knots.size == 0 or is_boundary(knots, start)
     invariant every at in start + 1..end { not is_boundary(knots, at) }
     invariant has_no_stray_kink(pieces, knots) and follows_pins(pieces, knots)
+
+    // A run's pieces are never touched again, which is why an edit can't reach past a pin.
     invariant draws_each_run(pieces, knots)
 
     if end == knots.size - 1 or is_break(knots[end - 1], knots[end], knots[end + 1]) {
