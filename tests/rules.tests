@@ -1,5 +1,4 @@
 // Tries the rules in NOTES.md on generated paths, looking only at the pieces that come back.
-import arrays
 import hobby { Knot, Piece, Point }
 
 import ./helpers { Mark, Sketch, curve, expect_handles, is_near, knots_of }
@@ -69,7 +68,11 @@ test "a huge or tiny sketch has the same shape" (sketch: Sketch, is_closed: Bool
   knots = knots_of(sketch)
   scale = F64(1).ldexp(each(-1000, 1000))
   scaled = curve(knots.map(knot => Knot { ..knot, point: knot.point * scale }), is_closed)
-  expected = handles_of(curve(knots, is_closed)).map(row => arrays.map(row, x => x * scale))
+  var expected = handles_of(curve(knots, is_closed))
+  for edit row in expected {
+    for edit coordinate in row { coordinate *= scale }
+  }
+
   expect_handles(scaled, expected, 1e-9 * scale)
 }
 
