@@ -11,3 +11,13 @@
 4. On an open path, an edit on one side of a pinned direction changes nothing on the other side.
 5. The curve is Hobby's: the bending is balanced on either side of each point that I left free.
 6. I never get a NaN or an infinity to draw. Input that can't be drawn is refused with the reason, and nothing else is.
+
+## Other rules
+- No knots give no pieces.
+- A knot is smooth, pinned or a corner, and the last of `pinned` and `corner` to be called wins.
+- A stretch has one tension, for both of its ends. The tension on an open path's last knot has no effect, but has to be valid.
+- At a free end or a corner, the curve bends as much as at the next knot (METAFONT's curl of 1). A stretch that's free at both ends is a straight line.
+- A repeat means exactly equal coordinates. A pin on one copy steers only that copy's side.
+- Where the path doubles straight back, the curve turns from the x axis toward the y axis. So a closed path of two points is a round loop.
+- A handle is never more than four times as far from its endpoint as the piece's two ends are from each other, as in METAFONT.
+- If several knots are invalid, the first is reported.
