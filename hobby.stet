@@ -33,18 +33,35 @@ pub data Knot {
   tension: F64 = 1.0,
 }
 
-pub fn Knot.new(x: F64, y: F64) -> Knot { Knot { point: Point { x, y } } }
+pub fn Knot.new(x: F64, y: F64) -> Knot {
+  claim identical(result.point, Point { x, y }) and result.join is :smooth and result.tension == 1.0
+
+  Knot { point: Point { x, y } }
+}
 
 // Returns this knot with the curve's direction pinned to that of the vector (dx, dy).
 pub fn Knot.pinned(self, dx: F64, dy: F64) -> Knot {
+  claim result.join is :pinned(vector) and identical(vector, Point { x: dx, y: dy })
+  claim identical(result.point, @point) and identical(result.tension, @tension)
+
   Knot { ..self, join: :pinned(Point { x: dx, y: dy }) }
 }
 
 // Returns this knot as a sharp corner.
-pub fn Knot.corner(self) -> Knot { Knot { ..self, join: :corner } }
+pub fn Knot.corner(self) -> Knot {
+  claim result.join is :corner
+  claim identical(result.point, @point) and identical(result.tension, @tension)
+
+  Knot { ..self, join: :corner }
+}
 
 // Returns this knot with a tension for the stretch that follows it.
-pub fn Knot.with_tension(self, tension: F64) -> Knot { Knot { ..self, tension } }
+pub fn Knot.with_tension(self, tension: F64) -> Knot {
+  claim identical(result.tension, tension)
+  claim identical(result.point, @point) and identical(result.join, @join)
+
+  Knot { ..self, tension }
+}
 
 // A cubic Bézier piece. It leaves `start` toward `start_handle`, and arrives at `end` from
 // `end_handle`.

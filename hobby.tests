@@ -8,6 +8,25 @@ fn manual_knots() -> List<Knot> {
 // Hobby's handle length for a quarter of the unit circle.
 const quarter = 4.0 * (F64(2).sqrt() - 1.0) / 3.0
 
+test "a tension is kept, whether it's set before or after the join" {
+  (knot, point) = (Knot(2, 5), Point { x: 2.0, y: 5.0 })
+  pinned = Knot { point, join: :pinned(Point { x: 3.0, y: -4.0 }), tension: 7.0 }
+  expect knot.with_tension(7).pinned(3, -4) == pinned
+  expect knot.pinned(3, -4).with_tension(7) == pinned
+
+  corner = Knot { point, join: :corner, tension: 7.0 }
+  expect knot.with_tension(7).corner() == corner
+  expect knot.corner().with_tension(7) == corner
+}
+
+test "the last join or tension to be set wins" {
+  knot = Knot(2, 5)
+  expect knot.pinned(1, 0).corner().join is :corner
+  expect knot.corner().pinned(1, 0).join == :pinned(Point { x: 1.0, y: 0.0 })
+  expect knot.pinned(0, 1).pinned(1, 0).join == :pinned(Point { x: 1.0, y: 0.0 })
+  expect knot.with_tension(7).with_tension(2).tension == 2.0
+}
+
 test "an open curve has MetaPost's handles" {
   expect_handles(
     open_curve(manual_knots()),
