@@ -20,4 +20,4 @@
 - A repeat means exactly equal coordinates. A pin on one copy steers only that copy's side.
 - Where the path doubles straight back, the curve turns from the x axis toward the y axis. So a closed path of two points is a round loop.
 - A handle is never more than four times as far from its endpoint as the piece's two ends are from each other, as in METAFONT.
-- If several knots are invalid, the first is reported.
+- If several knots are invalid, the first is reported. Within a knot, a bad point comes before a bad direction, and that before a bad tension.

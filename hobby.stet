@@ -100,6 +100,7 @@ pub fn open_curve(knots: [Knot]) -> List<Piece> fails Problem {
   }
 
   claim if knots.all(knot => knot.is_valid()) { succeeds or fails :overflow } else { fails }
+  claim if first_invalid(knots) is some(at) { fails problem and problem.blames(knots[at], at) }
 
   check_knots(knots)
   pieces = path.open_pieces(knots)
@@ -123,6 +124,7 @@ pub fn closed_curve(knots: [Knot]) -> List<Piece> fails Problem {
   }
 
   claim if knots.all(knot => knot.is_valid()) { succeeds or fails :overflow } else { fails }
+  claim if first_invalid(knots) is some(at) { fails problem and problem.blames(knots[at], at) }
 
   check_knots(knots)
   pieces = path.closed_pieces(knots)
@@ -150,13 +152,32 @@ fn check_handles(pieces: [Piece]) fails Problem {
 // The claims above are written in terms of these definitions, which are never compiled.
 
 pub spec fn Knot.is_valid(self) -> Bool {
-  @point.x.is_finite()
-    and @point.y.is_finite()
-    and @tension.is_finite()
-    and @tension >= 0.75
-    and if @join is :pinned(v) {
-      v.x.is_finite() and v.y.is_finite() and (v.x != 0.0 or v.y != 0.0)
-    }
+  @has_valid_point() and @has_valid_pin() and @has_valid_tension()
+}
+
+pub spec fn Knot.has_valid_point(self) -> Bool { @point.x.is_finite() and @point.y.is_finite() }
+
+pub spec fn Knot.has_valid_pin(self) -> Bool {
+  if @join is :pinned(v) {
+    v.x.is_finite() and v.y.is_finite() and (v.x != 0.0 or v.y != 0.0)
+  }
+}
+
+pub spec fn Knot.has_valid_tension(self) -> Bool { @tension.is_finite() and @tension >= 0.75 }
+
+pub spec fn first_invalid(knots: [Knot]) -> Int? { knots.find_where(knot => not knot.is_valid()) }
+
+// The problem names this knot's position, and the first of its point, pin and tension that's wrong.
+pub spec fn Problem.blames(self, knot: Knot, position: Int) -> Bool {
+  match self {
+    :bad_point(at) => at == position and not knot.has_valid_point()
+    :bad_direction(at) => at == position and knot.has_valid_point() and not knot.has_valid_pin()
+    :bad_tension(at) => at == position
+      and knot.has_valid_point()
+      and knot.has_valid_pin()
+      and not knot.has_valid_tension()
+    :overflow => false
+  }
 }
 
 pub spec fn Piece.is_finite(self) -> Bool {

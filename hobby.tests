@@ -215,6 +215,26 @@ test "a tension that's too low or isn't finite is refused, even where it would h
   expect closed_curve(knots) fails :bad_tension(2)
 }
 
+test "the first invalid knot is reported, whatever is wrong with those after it" {
+  (bad_point, bad_pin) = (Knot(F64.nan(), 0), Knot(1, 1).pinned(0, 0))
+  bad_tension = Knot(2, 2).with_tension(0.5)
+  (first, problem) = each(
+    (bad_point, Problem.bad_point(1)),
+    (bad_pin, Problem.bad_direction(1)),
+    (bad_tension, Problem.bad_tension(1)),
+  )
+
+  // A loop is drawn from its first corner, but its knots are still counted from the list's start.
+  knots = [Knot(0, 0), first, Knot(5, 0).corner(), each(bad_point, bad_pin, bad_tension)]
+  expect open_curve(knots) fails reported and reported == problem
+  expect closed_curve(knots) fails reported and reported == problem
+}
+
+test "a knot's point is reported before its pin, and its pin before its tension" {
+  expect open_curve([Knot(F64.nan(), 0).pinned(0, 0).with_tension(0)]) fails :bad_point(0)
+  expect open_curve([Knot(0, 0).pinned(0, 0).with_tension(0)]) fails :bad_direction(0)
+}
+
 test "a curve that leaves the range of floats is refused" {
   knots = each(
     [Knot(-1e308, 0), Knot(1e308, 0)],
