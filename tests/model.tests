@@ -69,7 +69,7 @@ fn Model.end_equation(self, at: Int) -> Equation {
   equal(@curvature(at, @phi(at)), @curvature(other, @theta(other)))
 }
 
-// The vectors have whole coordinates, so a U-turn is found exactly.
+// The tests' coordinates have so few bits that a U-turn is found exactly.
 fn turn(from: Point, to: Point) -> F64 {
   if from.cross(to) == 0.0 and from.dot(to) < 0.0 { pi } else { from.cross(to).atan2(from.dot(to)) }
 }
@@ -134,6 +134,37 @@ test "the curve is the one that the model finds" (sketch: Sketch, is_closed: Boo
 
 test "so is a curve that has no pins or corners" (sketch: Sketch, is_closed: Bool) {
   knots = knots_of(sketch.map(mark => helpers.Mark { ..mark, style: 0 }))
+  expect_handles(curve(knots, is_closed), Model { knots, is_closed }.handles(), 1e-9)
+}
+
+// Moves a point off the grid, so that a U-turn, a straight line or a repeat becomes nearly one.
+type Nudge { x: i8, y: i8, places: Places }
+
+type Places = Int where 4 <= it <= 16
+
+fn Nudge.offset(self) -> Point {
+  Point { x: F64(@x).ldexp(-@places), y: F64(@y).ldexp(-@places) }
+}
+
+test "so is a curve whose points are off the grid" (
+  sketch: Sketch,
+  nudges: [Nudge; 14],
+  is_closed: Bool,
+) {
+  var knots = knots_of(sketch)
+  for at in 0..knots.size { knots[at].point += nudges[at].offset() }
+  expect_handles(curve(knots, is_closed), Model { knots, is_closed }.handles(), 1e-9)
+}
+
+test "so is a curve whose next point or pin is nearly straight back, or nearly straight ahead" {
+  miss = each(-1.0, 1.0) * each(1e-2, 1e-5, 1e-8, 1e-11, 1e-14)
+  (along, is_closed) = (each(-0.5, 0.5), each(false, true))
+  knots = each(
+    [Knot(0, 0), Knot(1, 0), Knot(1.0 + along, miss)],
+    [Knot(0, 0).pinned(along, miss), Knot(1, 0), Knot(2, 1)],
+    [Knot(-1, 1), Knot(0, 0), Knot(1, 0).pinned(along, miss)],
+  )
+
   expect_handles(curve(knots, is_closed), Model { knots, is_closed }.handles(), 1e-9)
 }
 

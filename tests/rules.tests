@@ -43,6 +43,15 @@ test "the curve goes the way that it's pinned" (sketch: Sketch, is_closed: Bool)
   }
 }
 
+test "a path that only just misses doubling back turns toward the side that it misses on" {
+  (side, miss) = (each(-1.0, 1.0), each(1e-2, 1e-5, 1e-8, 1e-11, 1e-14))
+  (heading, is_closed) = (F64(each(0..7)), each(false, true))
+  out = Point { x: heading.cos(), y: heading.sin() }
+  back = out * 0.3 + out.perpendicular() * (side * miss)
+  pieces = curve([Knot(0, 0), Knot { point: out }, Knot { point: back }], is_closed)
+  expect side * out.cross(leaving(pieces[1])) > 0.5
+}
+
 // An edit here replaces a whole side, so it may move, add or remove any number of knots.
 test "no edit reaches past a pin" (left: Sketch, mark: Mark, right: Sketch, edited: Sketch) {
   (before, after, other) = (knots_of(left), knots_of(right), knots_of(edited))
