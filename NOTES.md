@@ -3,6 +3,7 @@
 ## Open questions about the spec
 - **What does an open path of one point give?** It has no consecutive points, yet every point has to appear as an endpoint. It gives one piece that stays at the point, so that the point isn't lost.
 - **Is it a repeat when a closed path's last point equals its first?** It's taken as one, so the curve may have a corner there. To close smoothly, list the point once.
+- **Should a path that's within rounding of doubling straight back count as doubling back?** It doesn't, so (0, 0), (3, 9), (1, 3) bulges to one side, and (0, 0), (0.3, 0.9), (0.1, 0.3) to the other. A tolerance would make those two agree, but would send some real turns to the wrong side, and the jump would only move to the tolerance's edge.
 
 ## Rules that must always hold
 1. The curve goes through my points: each is an endpoint, unchanged and in order, with exactly one piece between consecutive points.
@@ -18,6 +19,7 @@
 - A stretch has one tension, for both of its ends. The tension on an open path's last knot has no effect, but has to be valid.
 - At a free end or a corner, the curve bends as much as at the next knot (METAFONT's curl of 1). A stretch that's free at both ends is a straight line.
 - A repeat means exactly equal coordinates. A pin on one copy steers only that copy's side.
-- Where the path doubles straight back, the curve turns from the x axis toward the y axis. So a closed path of two points is a round loop.
+- Where the path doubles straight back, the curve turns from the x axis toward the y axis. So a closed path of two points is a round loop. "Straight back" means that the step out and the step back, subtracted as floats, point in exactly opposite directions, as they do along an axis or with whole coordinates under 1e15.
+- Any other turn goes to its own side, unless it's within about 1e-15 radians of straight back. There rounding chooses the side, even if the points are exactly in line, as (1, 3), (18, 54), (1.1, 3 × 1.1) are.
 - A handle is never more than four times as far from its endpoint as the piece's two ends are from each other, as in METAFONT.
 - If several knots are invalid, the first is reported. Within a knot, a bad point comes before a bad direction, and that before a bad tension.

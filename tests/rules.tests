@@ -1,7 +1,7 @@
 // Tries the rules in NOTES.md on generated paths, looking only at the pieces that come back.
 import hobby { Knot, Piece, Point }
 
-import ./helpers { Mark, Sketch, curve, expect_handles, is_near, knots_of }
+import ./helpers { Mark, Sketch, curve, expect_handles, is_near, knots_at, knots_of }
 
 fn unit(vector: Point) -> Point { vector.normalize() else panic("a handle is on its endpoint") }
 fn leaving(piece: Piece) -> Point { unit(piece.start_handle - piece.start) }
@@ -41,6 +41,41 @@ test "the curve goes the way that it's pinned" (sketch: Sketch, is_closed: Bool)
       expect is_near(arriving(piece), unit(pin), 1e-11)
     }
   }
+}
+
+test "a path on whole coordinates that doubles straight back turns from x toward y" (
+  start: (i32, i32),
+  step: (i16, i16),
+  times: (u8, u8),
+  is_closed: Bool,
+) {
+  if step == (0, 0) { return }
+  first = Point { x: F64(start.0), y: F64(start.1) }
+  out = Point { x: F64(step.0), y: F64(step.1) }
+  second = first + out * (F64(times.0) + 1.0)
+  third = second - out * (F64(times.1) + 1.0)
+  pieces = curve([first, second, third].map(point => Knot { point }), is_closed)
+  expect unit(out).cross(leaving(pieces[1])) > 0.0
+}
+
+// These are the examples in NOTES.md. As floats, the second path's points aren't quite in line. The
+// third's are, but the differences between them are rounded.
+test "rounding chooses the side when a path only looks as if it doubles straight back" {
+  (points, side) = each(
+    ([(0.0, 0.0), (3.0, 9.0), (1.0, 3.0)], 1.0),
+    ([(0.0, 0.0), (0.3, 0.9), (0.1, 0.3)], -1.0),
+    ([(1.0, 3.0), (18.0, 54.0), (1.1, 3.0 * 1.1)], -1.0),
+  )
+
+  pieces = hobby.open_curve(knots_at(points))
+  expect side * unit(pieces[0].end - pieces[0].start).cross(leaving(pieces[1])) > 0.5
+}
+
+test "a pin chooses the side where a path doubles back" {
+  (side, size) = (each(-1.0, 1.0), each(1.0, 0.1))
+  tip = Knot(3.0 * size, 9.0 * size).pinned(-3.0 * side, side)
+  pieces = hobby.open_curve([Knot(0, 0), tip, Knot(size, 3.0 * size)])
+  expect side * tip.point.cross(pieces[0].start_handle) < 0.0
 }
 
 test "a path that only just misses doubling back turns toward the side that it misses on" {
