@@ -2,6 +2,8 @@
 import math { pi }
 import vectors { Vec2 }
 
+import ./rounding { is_moderate, is_unit }
+
 pub type Point = Vec2<F64>
 
 // A vector of length 1.
@@ -9,6 +11,18 @@ pub type Direction = Vec2<F64>
 
 // Returns the direction of a finite vector that isn't zero, however long or short it is.
 pub fn direction_of(vector: Vec2<F64>) -> Direction {
+  // It has length 1, and is the vector divided by a positive number.
+  claim if is_moderate(vector) {
+    is_unit(result, 1e-14)
+      and (result.x * length_of(vector) - vector.x).abs() <= 1e-14 * vector.max_abs_component()
+      and (result.y * length_of(vector) - vector.y).abs() <= 1e-14 * vector.max_abs_component()
+  } by {
+    rounding.scales_to_about_one(vector)
+    largest = vector.max_abs_component()
+    rounding.multiplies_back(vector.x, largest, (vector / largest).length())
+    rounding.multiplies_back(vector.y, largest, (vector / largest).length())
+  }
+
   // Dividing first keeps the squares in range, and gives parallel vectors the very same direction.
   scaled = vector / vector.max_abs_component()
   scaled / scaled.length()
@@ -17,6 +31,11 @@ pub fn direction_of(vector: Vec2<F64>) -> Direction {
 // Returns the length of a finite vector that isn't zero, even if its square is out of range.
 pub fn length_of(vector: Vec2<F64>) -> F64 {
   claim not (result < 0.0)
+  claim if is_moderate(vector) {
+    0.99 * vector.max_abs_component() <= result <= 1.42 * vector.max_abs_component()
+  } by {
+    rounding.scales_to_about_one(vector)
+  }
 
   largest = vector.max_abs_component()
   largest * (vector / largest).length()
