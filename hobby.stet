@@ -234,3 +234,31 @@ pub spec fn Piece.arrives_along(self, direction: Point) -> Bool {
     not (distance < 0.0) and identical(@end_handle, @end - direction * distance)
   }
 }
+
+// The knot is valid, and none of its numbers is near the ends of the range of floats.
+pub spec fn Knot.is_ordinary(self) -> Bool {
+  @point.x.abs() <= 1e20
+    and @point.y.abs() <= 1e20
+    and 0.75 <= @tension <= 1e20
+    and if @join is :pinned(v) {
+      v.x.abs() <= 1e20 and v.y.abs() <= 1e20 and (v.x.abs() >= 1e-20 or v.y.abs() >= 1e-20)
+    }
+}
+
+pub spec fn are_apart(a: Point, b: Point) -> Bool {
+  (b.x - a.x).abs() >= 1e-20 or (b.y - a.y).abs() >= 1e-20
+}
+
+// Neither handle sits on its endpoint, where it would give the curve no direction.
+pub spec fn Piece.has_clear_handles(self, tension: F64) -> Bool {
+  span = (@end - @start).max_abs_component() / tension
+  stands_off(@start, @start_handle, span) and stands_off(@end, @end_handle, span)
+}
+
+// The handle is at least a sixteenth of the span from its point, unless the span is so small beside
+// the point's coordinates that rounding could swallow it.
+pub spec fn stands_off(point: Point, handle: Point, span: F64) -> Bool {
+  if span >= 1e-12 * point.max_abs_component() {
+    (handle - point).max_abs_component() >= span / 16.0
+  }
+}

@@ -1,6 +1,10 @@
 // The part of a path between two consecutive knots, and the Bézier piece that draws it.
-import ../hobby { Knot, Piece }
+
+part reach
+
+import ../hobby { Knot, Piece, are_apart, stands_off }
 import ./plane { Direction, Point, direction_of, length_of }
+import ./rounding { is_unit }
 
 // How far a handle may be from its endpoint, in chord lengths. Hobby's formula has no bound when
 // both directions point backward, and this is where METAFONT cuts it off.
@@ -12,6 +16,10 @@ pub data Stretch { start: Point, end: Point, chord: Direction, length: F64, tens
 
 // The two knots have to be at different points.
 pub fn Stretch.new(from: Knot, to: Knot) -> Stretch {
+  claim if from.is_ordinary() and to.is_ordinary() and are_apart(from.point, to.point) {
+    result.is_ordinary()
+  }
+
   offset = to.point - from.point
   Stretch {
     start: from.point,
@@ -25,9 +33,17 @@ pub fn Stretch.new(from: Knot, to: Knot) -> Stretch {
 // Returns the piece that leaves the start in one direction and arrives at the end in the other.
 pub fn Stretch.piece(self, leaving: Direction, arriving: Direction) -> Piece {
   claim result.leaves_along(leaving) and result.arrives_along(arriving)
+  claim if @is_ordinary() and is_unit(leaving, 1e-12) and is_unit(arriving, 1e-12) {
+    result.is_finite() and result.has_clear_handles(@tension)
+  }
 
   theta = Angle.between(@chord, leaving)
   phi = Angle.between(arriving, @chord)
+  proof if @is_ordinary() and is_unit(leaving, 1e-12) and is_unit(arriving, 1e-12) {
+    moves_off(self, leaving, @handle_length(theta, phi))
+    moves_off(self, arriving, @handle_length(phi, theta))
+  }
+
   Piece {
     start: @start,
     start_handle: @start + leaving * @handle_length(theta, phi),
@@ -39,18 +55,39 @@ pub fn Stretch.piece(self, leaving: Direction, arriving: Direction) -> Piece {
 type Angle { sin: F64, cos: F64 }
 
 fn Angle.between(from: Direction, to: Direction) -> Angle {
+  claim if is_unit(from, 1e-12) and is_unit(to, 1e-12) { result.is_unit() }
+
   Angle { sin: from.cross(to), cos: from.dot(to) }
 }
 
 // Hobby's velocity function, from the curve's angles with the chord at this end and at the other.
 fn Stretch.handle_length(self, near: Angle, far: Angle) -> F64 {
   claim not (result < 0.0)
+  claim if @is_ordinary() and near.is_unit() and far.is_unit() {
+    0.1 * @length / @tension <= result <= 4.0 * @length
+  }
 
   skew = (near.sin - far.sin / 16.0) * (far.sin - near.sin / 16.0) * (near.cos - far.cos)
   numerator = (2.0 + F64(2).sqrt() * skew) / @tension
   golden = (F64(5).sqrt() - 1.0) / 2.0
   denominator = 3.0 * (1.0 + golden * near.cos + (1.0 - golden) * far.cos)
+  proof if @is_ordinary() and near.is_unit() and far.is_unit() {
+    skew_is_small(near, far)
+    reach_is_bounded(numerator, denominator, @tension, @length)
+  }
 
   // The denominator can be zero, or be rounded to just under it.
   min((numerator / denominator).abs(), max_reach) * @length
+}
+
+// What's known of a stretch between two ordinary knots that are apart.
+pub spec fn Stretch.is_ordinary(self) -> Bool {
+  @start.x.abs() <= 1e20
+    and @start.y.abs() <= 1e20
+    and @end.x.abs() <= 1e20
+    and @end.y.abs() <= 1e20
+    and is_unit(@chord, 1e-14)
+    and 1e-21 <= @length <= 1e21
+    and @length >= 0.99 * (@end - @start).max_abs_component()
+    and 0.75 <= @tension <= 1e20
 }

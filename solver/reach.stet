@@ -1,0 +1,100 @@
+// The proof that a handle keeps clear of its endpoint. Nothing here is compiled.
+part of stretch
+
+spec fn Angle.is_unit(self) -> Bool { is_unit(Point { x: @cos, y: @sin }, 1e-10) }
+
+// This is the product in Hobby's velocity function. Its factors can't all be large at once.
+proof fn skew_is_small(near: Angle, far: Angle) {
+  require near.is_unit(), far.is_unit()
+
+  spec sines = (near.sin - far.sin / 16.0) * (far.sin - near.sin / 16.0)
+  claim (sines * (near.cos - far.cos)).abs() <= 0.95
+
+  gap = near.cos - far.cos
+  squares = near.sin * near.sin + far.sin * far.sin
+  prove sines.abs() <= 0.57 * squares + 0.001
+  prove gap * gap + 2.0 * squares <= 4.001
+  under_tangent(sines.abs(), squares, gap.abs())
+  product_is_small(sines, gap)
+}
+
+// The line touches the parabola where the product of `sines` and `gap` is largest.
+proof fn under_tangent(sines: F64, squares: F64, gap: F64) {
+  require 0.0 <= sines <= 2.0, 0.0 <= squares <= 2.1, 0.0 <= gap <= 2.1
+  require sines <= 0.57 * squares + 0.001, gap * gap + 2.0 * squares <= 4.001
+
+  claim sines <= 1.54 - 0.66 * gap
+
+  prove (gap - 1.16) * (gap - 1.16) >= 0.0
+  prove gap * gap >= 2.32 * gap - 1.35
+}
+
+proof fn product_is_small(sines: F64, gap: F64) {
+  require sines.abs() <= 2.0, gap.abs() <= 2.1, sines.abs() <= 1.54 - 0.66 * gap.abs()
+
+  claim (sines * gap).abs() <= 0.95
+
+  prove (gap.abs() - 1.16) * (gap.abs() - 1.16) >= 0.0
+  prove (1.54 - 0.66 * gap.abs()) * gap.abs() <= 0.91
+  prove sines.abs() * gap.abs() <= 0.92
+}
+
+// The denominator may be zero, and then the quotient is infinite.
+proof fn reach_is_bounded(numerator: F64, denominator: F64, tension: F64, length: F64) {
+  require 0.75 <= tension <= 1e20, 1e-21 <= length <= 1e21
+  require 1e-21 <= numerator <= 10.0, numerator >= 0.65 / tension, denominator.abs() <= 6.01
+
+  spec reach = min((numerator / denominator).abs(), 4.0)
+  claim 0.1 * length / tension <= reach * length <= 4.0 * length
+
+  prove 0.105 / tension <= reach <= 4.0
+}
+
+proof fn moves_off(stretch: Stretch, direction: Direction, distance: F64) {
+  require stretch.is_ordinary(), is_unit(direction, 1e-12)
+  require 0.1 * stretch.length / stretch.tension <= distance <= 4.0 * stretch.length
+
+  spec start_handle = stretch.start + direction * distance
+  spec end_handle = stretch.end - direction * distance
+  claim start_handle.is_finite() and end_handle.is_finite()
+  claim stands_off(stretch.start, start_handle, stretch.span())
+  claim stands_off(stretch.end, end_handle, stretch.span())
+
+  prove 1e-43 <= distance <= 5e21
+  prove 0.0 <= stretch.span() <= 1e21
+  prove distance >= 0.095 * stretch.span()
+  moves_from(stretch.start, direction, distance, stretch.span())
+  moves_from(stretch.end, direction, distance, stretch.span())
+}
+
+proof fn moves_from(point: Point, direction: Direction, distance: F64, span: F64) {
+  require point.x.abs() <= 1e20, point.y.abs() <= 1e20, is_unit(direction, 1e-12)
+  require 1e-43 <= distance <= 5e21, 0.0 <= span <= 1e21, distance >= 0.095 * span
+
+  claim stands_off(point, point + direction * distance, span)
+  claim stands_off(point, point - direction * distance, span)
+
+  if span >= 1e-12 * point.max_abs_component() {
+    prove span + 1e-50 >= 1e-13 * point.x.abs() and span + 1e-50 >= 1e-13 * point.y.abs()
+    prove direction.x.abs() >= 0.7 or direction.y.abs() >= 0.7
+    prove (point + direction * distance - point).is_finite()
+    prove (point - direction * distance - point).is_finite()
+    if direction.x.abs() >= 0.7 {
+      moves_along_axis(point.x, direction.x, distance, span)
+    } else {
+      moves_along_axis(point.y, direction.y, distance, span)
+    }
+  }
+}
+
+spec fn Stretch.span(self) -> F64 { (@end - @start).max_abs_component() / @tension }
+
+proof fn moves_along_axis(from: F64, part: F64, distance: F64, span: F64) {
+  require from.abs() <= 1e20, 0.7 <= part.abs() <= 1.001
+  require 1e-43 <= distance <= 5e21, 0.0 <= span <= 1e21, distance >= 0.095 * span
+
+  claim if span + 1e-50 >= 1e-13 * from.abs() {
+    (from + part * distance - from).abs() >= span / 16.0
+      and (from - part * distance - from).abs() >= span / 16.0
+  }
+}
