@@ -5,6 +5,7 @@
 // theta. At the last knot of a run no chord leaves, so it's measured from the one that arrives.
 import ./plane { Direction, angle_between, turned }
 import ./ring { following, preceding }
+import ./rounding { is_unit, trig_is_accurate }
 import ./stretch { Stretch }
 import ./tridiagonal { Row }
 
@@ -21,6 +22,11 @@ pub fn run_directions(
   claim if start_pin is some(pin) { identical(result[0], pin) }
   claim if end_pin is some(pin) { identical(result[stretches.size], pin) }
 
+  spec is_sound = can_balance(stretches) and is_unit_pin(start_pin) and is_unit_pin(end_pin)
+  claim if is_sound {
+    every direction in result { is_unit(direction, 1e-12) }
+  }
+
   last = stretches.size - 1
 
   // Any arc would balance here, so the system has no single answer. The plainest is a line.
@@ -32,6 +38,10 @@ pub fn run_directions(
   turns = List.filled_by(stretches.size + 1, at => {
     if 0 < at <= last { angle_between(stretches[at - 1].chord, stretches[at].chord) } else { 0.0 }
   })
+
+  prove if is_sound {
+    every turn in turns { turn.abs() <= 3.2 }
+  }
 
   // A free end bends as much as the knot next to it, so the piece between them is nearly a circular
   // arc. METAFONT calls that a curl of 1.
@@ -45,6 +55,19 @@ pub fn run_directions(
     }
   })
 
+  prove if is_sound {
+    every at in 1..=last { rows[at].is_dominant() }
+  }
+
+  prove if is_sound {
+    if start_pin is none { rows[0].is_free_start() } else { rows[0].is_dominant() }
+  }
+
+  prove if is_sound {
+    if end_pin is none { rows[last + 1].is_free_end() } else { rows[last + 1].is_dominant() }
+  }
+
+  prove if is_sound { tridiagonal.is_chain(rows) }
   angles = tridiagonal.solve(rows)
   var directions =
     List.filled_by(angles.size, at => { turned(stretches[min(at, last)].chord, angles[at]) })
@@ -60,34 +83,59 @@ pub fn ring_directions(stretches: [Stretch]) -> List<Direction> {
   require stretches.size >= 1
 
   claim result.size == stretches.size
+  claim if can_balance(stretches) {
+    every direction in result { is_unit(direction, 1e-12) }
+  }
 
   size = stretches.size
   turns = List.filled_by(size, at => {
     angle_between(stretches[preceding(at, size)].chord, stretches[at].chord)
   })
 
+  prove if can_balance(stretches) {
+    every turn in turns { turn.abs() <= 3.2 }
+  }
+
   rows = List.filled_by(size, at => {
     before = stretches[preceding(at, size)]
     balanced_row(before, stretches[at], turns[at], turns[following(at, size)])
   })
+
+  prove if can_balance(stretches) {
+    every row in rows { row.is_dominant() }
+  }
 
   angles = tridiagonal.solve_ring(rows)
   List.filled_by(size, at => turned(stretches[at].chord, angles[at]))
 }
 
 fn pinned_row(stretch: Stretch, pin: Direction?) -> Row? {
+  claim (result is none) == (pin is none)
+  claim if trig_is_accurate() and stretch.is_ordinary() and is_unit_pin(pin) {
+    if result is some(row) { row.is_dominant() }
+  }
+
   Row { total: angle_between(stretch.chord, try pin) }
 }
 
 // The equation that gives two stretches the same "mock curvature" where they meet. That's Hobby's
 // linear estimate of the true curvature. `next_turn` is the turn at the far end of `after`.
 fn balanced_row(before: Stretch, after: Stretch, turn: F64, next_turn: F64) -> Row {
+  claim if before.is_ordinary()
+      and after.is_ordinary()
+      and turn.abs() <= 3.2
+      and next_turn.abs() <= 3.2 {
+    result.is_dominant()
+  }
+
   // A stretch's stiffness is its tension squared, over its length. The row is scaled so that the
   // two weights add up to 1, which keeps it in range however unlike the stretches are. Neither
   // factor of the ratio can round to 0, so it's never infinity times 0.
   ratio = (after.tension / before.tension) * (before.length.sqrt() / after.length.sqrt())
   before_weight = 1.0 / (1.0 + ratio * ratio)
   after_weight = 1.0 - before_weight
+  prove if before.is_ordinary() and after.is_ordinary() { not ratio.is_nan() }
+  prove if not ratio.is_nan() { 0.0 <= before_weight <= 1.0 and 0.0 <= after_weight <= 1.0 }
 
   previous = before_weight / before.tension
   next = after_weight / after.tension
@@ -97,4 +145,12 @@ fn balanced_row(before: Stretch, after: Stretch, turn: F64, next_turn: F64) -> R
     next,
     total: -((3.0 * before_weight - previous) * turn + next * next_turn),
   }
+}
+
+pub spec fn can_balance(stretches: [Stretch]) -> Bool {
+  trig_is_accurate() and every stretch in stretches { stretch.is_ordinary() }
+}
+
+pub spec fn is_unit_pin(pin: Direction?) -> Bool {
+  if pin is some(direction) { is_unit(direction, 1e-14) }
 }

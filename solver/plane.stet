@@ -2,7 +2,7 @@
 import math { pi }
 import vectors { Vec2 }
 
-import ./rounding { is_moderate, is_unit }
+import ./rounding { is_moderate, is_unit, trig_is_accurate }
 
 pub type Point = Vec2<F64>
 
@@ -43,12 +43,23 @@ pub fn length_of(vector: Vec2<F64>) -> F64 {
 
 // Returns the angle to turn through, in radians, over -pi and up to pi.
 pub fn angle_between(from: Direction, to: Direction) -> F64 {
+  claim if trig_is_accurate() and is_unit(from, 1e-14) and is_unit(to, 1e-14) {
+    result.abs() <= 3.2
+  }
+
   (sine, cosine) = (from.cross(to), from.dot(to))
+  proof rounding.atan2_is_small(Vec2 { x: cosine, y: sine })
 
   // Left to atan2, the sign of a zero would choose which way a U-turn goes.
   if sine == 0.0 and cosine < 0.0 { pi } else { sine.atan2(cosine) }
 }
 
 pub fn turned(direction: Direction, angle: F64) -> Direction {
-  direction.rotate(Vec2 { x: angle.cos(), y: angle.sin() })
+  claim if trig_is_accurate() and is_unit(direction, 1e-14) and angle.abs() <= 1e6 {
+    is_unit(result, 1e-12)
+  }
+
+  cos_sin = Vec2 { x: angle.cos(), y: angle.sin() }
+  proof rounding.turns_evenly(direction, cos_sin)
+  direction.rotate(cos_sin)
 }

@@ -16,6 +16,17 @@ pub spec fn is_unit(vector: Vec2<F64>, tolerance: F64) -> Bool {
     and (vector.length_squared() - 1.0).abs() <= tolerance
 }
 
+// The prover can't follow std's `sin`, `cos` and `atan2`, so the claims that depend on them have
+// this as a condition. It's less than their documentation promises, and rounding.tests tries it.
+pub spec fn trig_is_accurate() -> Bool {
+  (every angle: F64 {
+    if angle.abs() <= 1e6 { is_unit(Vec2 { x: angle.cos(), y: angle.sin() }, 1e-14) }
+  })
+    and (every v: Vec2<F64> {
+      if v.x.abs() <= 3.0 and v.y.abs() <= 3.0 { v.y.atan2(v.x).abs() <= 3.2 }
+    })
+}
+
 pub proof fn scales_to_about_one(vector: Vec2<F64>) {
   require is_moderate(vector)
 
@@ -34,4 +45,16 @@ pub proof fn multiplies_back(part: F64, largest: F64, size: F64) {
   require 1e-20 <= largest <= 3e20, part.abs() <= largest, 0.995 <= size <= 1.415
 
   claim (part / largest / size * (largest * size) - part).abs() <= 1e-14 * largest
+}
+
+pub proof fn turns_evenly(direction: Vec2<F64>, cos_sin: Vec2<F64>) {
+  claim if is_unit(direction, 1e-14) and is_unit(cos_sin, 1e-14) {
+    is_unit(direction.rotate(cos_sin), 1e-12)
+  }
+}
+
+pub proof fn atan2_is_small(v: Vec2<F64>) {
+  claim if trig_is_accurate() and v.x.abs() <= 3.0 and v.y.abs() <= 3.0 {
+    v.y.atan2(v.x).abs() <= 3.2
+  }
 }
