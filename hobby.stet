@@ -4,6 +4,7 @@ pub module
 
 import ./solver/path
 import ./solver/plane
+import ./solver/rounding { trig_is_accurate }
 
 must not panic
 
@@ -101,6 +102,9 @@ pub fn open_curve(knots: [Knot]) -> List<Piece> fails Problem {
 
   claim if knots.all(knot => knot.is_valid()) { succeeds or fails :overflow } else { fails }
   claim if first_invalid(knots) is some(at) { fails problem and problem.blames(knots[at], at) }
+  claim if trig_is_accurate() and is_ordinary(knots) {
+    succeeds and has_clear_handles(result, knots)
+  }
 
   check_knots(knots)
   pieces = path.open_pieces(knots)
@@ -125,6 +129,9 @@ pub fn closed_curve(knots: [Knot]) -> List<Piece> fails Problem {
 
   claim if knots.all(knot => knot.is_valid()) { succeeds or fails :overflow } else { fails }
   claim if first_invalid(knots) is some(at) { fails problem and problem.blames(knots[at], at) }
+  claim if trig_is_accurate() and is_ordinary(knots) {
+    succeeds and has_clear_handles(result, knots)
+  }
 
   check_knots(knots)
   pieces = path.closed_pieces(knots)
@@ -235,6 +242,15 @@ pub spec fn Piece.arrives_along(self, direction: Point) -> Bool {
   }
 }
 
+// These limits are the proof's, and the code takes far larger and smaller numbers.
+pub spec fn is_ordinary(knots: [Knot]) -> Bool {
+  every knot in knots {
+    knot.is_ordinary() and every other in knots {
+      knot.point == other.point or are_apart(knot.point, other.point)
+    }
+  }
+}
+
 // The knot is valid, and none of its numbers is near the ends of the range of floats.
 pub spec fn Knot.is_ordinary(self) -> Bool {
   @point.x.abs() <= 1e20
@@ -247,6 +263,12 @@ pub spec fn Knot.is_ordinary(self) -> Bool {
 
 pub spec fn are_apart(a: Point, b: Point) -> Bool {
   (b.x - a.x).abs() >= 1e-20 or (b.y - a.y).abs() >= 1e-20
+}
+
+pub spec fn has_clear_handles(pieces: [Piece], knots: [Knot]) -> Bool {
+  pieces.size <= knots.size and every at, piece in pieces {
+    piece.is_finite() and (piece.start == piece.end or piece.has_clear_handles(knots[at].tension))
+  }
 }
 
 // Neither handle sits on its endpoint, where it would give the curve no direction.

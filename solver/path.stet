@@ -3,10 +3,14 @@
 
 part locality
 
-import ../hobby { Knot, Piece, flows_through, follows_pins, has_no_stray_kink, joins_up }
+import ../hobby {
+  Knot, Piece, flows_through, follows_pins, has_clear_handles, has_no_stray_kink, is_ordinary,
+  joins_up,
+}
 import ./balance
 import ./plane { Direction, Point, direction_of }
 import ./ring { following, preceding }
+import ./rounding { trig_is_accurate }
 import ./stretch { Stretch }
 
 pub fn open_pieces(knots: [Knot]) -> List<Piece> {
@@ -14,6 +18,7 @@ pub fn open_pieces(knots: [Knot]) -> List<Piece> {
   claim joins_up(result, knots)
   claim has_no_stray_kink(result, knots) and follows_pins(result, knots)
   claim draws_each_run(result, knots)
+  claim if trig_is_accurate() and is_ordinary(knots) { has_clear_handles(result, knots) }
 
   if knots is [only] { return run_pieces([only, only]) }
 
@@ -24,6 +29,7 @@ pub fn open_pieces(knots: [Knot]) -> List<Piece> {
     invariant knots.size == 0 or is_boundary(knots, start)
     invariant every at in start + 1..end { not is_boundary(knots, at) }
     invariant has_no_stray_kink(pieces, knots) and follows_pins(pieces, knots)
+    invariant if trig_is_accurate() and is_ordinary(knots) { has_clear_handles(pieces, knots) }
 
     // A run's pieces are never touched again, which is why an edit can't reach past a pin.
     invariant draws_each_run(pieces, knots)
@@ -41,6 +47,7 @@ pub fn closed_pieces(knots: [Knot]) -> List<Piece> {
   claim result.size == knots.size and joins_up(result, knots)
   claim has_no_stray_kink(result, knots) and follows_pins(result, knots)
   claim if knots.size > 0 { flows_through(result[knots.size - 1], knots[0], result[0]) }
+  claim if trig_is_accurate() and is_ordinary(knots) { has_clear_handles(result, knots) }
 
   if knots.is_empty() { return [] }
   cut = first_break(knots) else return ring_pieces(knots)
@@ -54,7 +61,9 @@ fn first_break(knots: [Knot]) -> Size? {
   claim match result {
     some(at) => at < knots.size
       and is_break(knots[preceding(at, knots.size)], knots[at], knots[following(at, knots.size)])
-    none => every knot in knots { knot.join is :smooth }
+    none => every at, knot in knots {
+      knot.join is :smooth and knot.point != knots[following(at, knots.size)].point
+    }
   }
 
   for at, knot in knots {
@@ -74,13 +83,19 @@ fn is_break(before: Knot, knot: Knot, after: Knot) -> Bool {
 fn run_pieces(run: [Knot]) -> List<Piece> {
   require run.size >= 2
   proved require every at in 1..run.size - 1 { run[at].join is :smooth }
+  proved require run.size == 2 or every at in 1..run.size { run[at - 1].point != run[at].point }
 
   claim result.size == run.size - 1 and joins_up(result, run)
   claim has_no_stray_kink(result, run)
   claim every at, piece in result { piece.follows(run[at], run[at + 1]) }
+  claim if trig_is_accurate() and is_ordinary(run) { has_clear_handles(result, run) }
 
   if run is [from, to] and from.point == to.point { return [dot(from.point, to.point)] }
   stretches = List.filled_by(run.size - 1, at => Stretch(run[at], run[at + 1]))
+  prove if is_ordinary(run) {
+    every stretch in stretches { stretch.is_ordinary() }
+  }
+
   directions = balance.run_directions(stretches, pin_of(run[0]), pin_of(run[run.size - 1]))
   List.filled_by(stretches.size, at => stretches[at].piece(directions[at], directions[at + 1]))
 }
@@ -89,18 +104,26 @@ fn run_pieces(run: [Knot]) -> List<Piece> {
 fn ring_pieces(knots: [Knot]) -> List<Piece> {
   require knots.size >= 1
   proved require every knot in knots { knot.join is :smooth }
+  proved require every at, knot in knots { knot.point != knots[following(at, knots.size)].point }
 
   claim result.size == knots.size and joins_up(result, knots)
   claim has_no_stray_kink(result, knots) and follows_pins(result, knots)
   claim if knots.size > 0 { flows_through(result[knots.size - 1], knots[0], result[0]) }
+  claim if trig_is_accurate() and is_ordinary(knots) { has_clear_handles(result, knots) }
 
   size = knots.size
   stretches = List.filled_by(size, at => Stretch(knots[at], knots[following(at, size)]))
+  prove if is_ordinary(knots) {
+    every stretch in stretches { stretch.is_ordinary() }
+  }
+
   directions = balance.ring_directions(stretches)
   List.filled_by(size, at => stretches[at].piece(directions[at], directions[following(at, size)]))
 }
 
 fn pin_of(knot: Knot) -> Direction? {
+  claim if knot.is_ordinary() { balance.is_unit_pin(result) }
+
   if knot.join is :pinned(vector) { direction_of(vector) } else { none }
 }
 
