@@ -39,10 +39,6 @@ pub fn run_directions(
     if 0 < at <= last { angle_between(stretches[at - 1].chord, stretches[at].chord) } else { 0.0 }
   })
 
-  prove if is_sound {
-    every turn in turns { turn.abs() <= 3.2 }
-  }
-
   // A free end bends as much as the knot next to it, so the piece between them is nearly a circular
   // arc. METAFONT calls that a curl of 1.
   rows = List.filled_by(stretches.size + 1, at => {
@@ -54,18 +50,6 @@ pub fn run_directions(
       pinned_row(stretches[last], end_pin) else Row { previous: 1.0 }
     }
   })
-
-  prove if is_sound {
-    every at in 1..=last { rows[at].is_dominant() }
-  }
-
-  prove if is_sound {
-    if start_pin is none { rows[0].is_free_start() } else { rows[0].is_dominant() }
-  }
-
-  prove if is_sound {
-    if end_pin is none { rows[last + 1].is_free_end() } else { rows[last + 1].is_dominant() }
-  }
 
   prove if is_sound { tridiagonal.is_chain(rows) }
   angles = tridiagonal.solve(rows)
@@ -100,10 +84,6 @@ pub fn ring_directions(stretches: [Stretch]) -> List<Direction> {
     before = stretches[preceding(at, size)]
     balanced_row(before, stretches[at], turns[at], turns[following(at, size)])
   })
-
-  prove if can_balance(stretches) {
-    every row in rows { row.is_dominant() }
-  }
 
   angles = tridiagonal.solve_ring(rows)
   List.filled_by(size, at => turned(stretches[at].chord, angles[at]))

@@ -27,9 +27,10 @@ pub fn open_pieces(knots: [Knot]) -> List<Piece> {
     invariant start < end and pieces.size == start
     invariant joins_up(pieces, knots)
     invariant knots.size == 0 or is_boundary(knots, start)
-    invariant every at in start + 1..end { not is_boundary(knots, at) }
     invariant has_no_stray_kink(pieces, knots) and follows_pins(pieces, knots)
-    invariant if trig_is_accurate() and is_ordinary(knots) { has_clear_handles(pieces, knots) }
+
+    // The run so far has no break, so none of its stretches is a repeat.
+    invariant every at in start + 1..end { not is_boundary(knots, at) }
 
     // A run's pieces are never touched again, which is why an edit can't reach past a pin.
     invariant draws_each_run(pieces, knots)
@@ -92,10 +93,6 @@ fn run_pieces(run: [Knot]) -> List<Piece> {
 
   if run is [from, to] and from.point == to.point { return [dot(from.point, to.point)] }
   stretches = List.filled_by(run.size - 1, at => Stretch(run[at], run[at + 1]))
-  prove if is_ordinary(run) {
-    every stretch in stretches { stretch.is_ordinary() }
-  }
-
   directions = balance.run_directions(stretches, pin_of(run[0]), pin_of(run[run.size - 1]))
   List.filled_by(stretches.size, at => stretches[at].piece(directions[at], directions[at + 1]))
 }

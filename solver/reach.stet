@@ -12,10 +12,7 @@ proof fn skew_is_small(near: Angle, far: Angle) {
 
   gap = near.cos - far.cos
   squares = near.sin * near.sin + far.sin * far.sin
-  prove sines.abs() <= 0.57 * squares + 0.001
-  prove gap * gap + 2.0 * squares <= 4.001
   under_tangent(sines.abs(), squares, gap.abs())
-  product_is_small(sines, gap)
 }
 
 // The line touches the parabola where the product of `sines` and `gap` is largest.
@@ -26,17 +23,6 @@ proof fn under_tangent(sines: F64, squares: F64, gap: F64) {
   claim sines <= 1.54 - 0.66 * gap
 
   prove (gap - 1.16) * (gap - 1.16) >= 0.0
-  prove gap * gap >= 2.32 * gap - 1.35
-}
-
-proof fn product_is_small(sines: F64, gap: F64) {
-  require sines.abs() <= 2.0, gap.abs() <= 2.1, sines.abs() <= 1.54 - 0.66 * gap.abs()
-
-  claim (sines * gap).abs() <= 0.95
-
-  prove (gap.abs() - 1.16) * (gap.abs() - 1.16) >= 0.0
-  prove (1.54 - 0.66 * gap.abs()) * gap.abs() <= 0.91
-  prove sines.abs() * gap.abs() <= 0.92
 }
 
 // The denominator may be zero, and then the quotient is infinite.

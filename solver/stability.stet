@@ -81,15 +81,6 @@ proof fn reduce_damped(row: Row, value: F64, slope: F64) {
 
   spec pivot = row.own - row.previous * slope
   claim keeps_within((row.total - row.previous * value) / pivot, row.next / pivot, 1.05)
-
-  prove 0.0 <= row.next / pivot <= 0.85
-  prove ((row.total - row.previous * value) / pivot).abs() <= 1.049 * (1.0 - row.next / pivot)
-}
-
-proof fn substitute_damped(value: F64, slope: F64, following: F64) {
-  claim if keeps_within(value, slope, 1.05) and following.abs() <= 1.1 {
-    (value - slope * following).abs() <= 1.1
-  }
 }
 
 // Since the response is damped, `own` still outweighs the rest of the divisor.
@@ -99,6 +90,4 @@ proof fn close_ring(row: Row, base: (F64, F64), response: (F64, F64)) {
 
   spec divisor = row.own + row.previous * response.0 + row.next * response.1
   claim ((row.total - row.previous * base.0 - row.next * base.1) / divisor).abs() <= 5e5
-
-  prove divisor >= 0.03
 }

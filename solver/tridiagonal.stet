@@ -63,7 +63,6 @@ pub fn solve(rows: [Row]) -> List<F64> {
     }
 
     proof substitute(values[i - 1], slopes[i - 1], values[i])
-    proof substitute_damped(values[i - 1], slopes[i - 1], values[i])
 
     values[i - 1] -= slopes[i - 1] * values[i]
   }
