@@ -39,17 +39,27 @@ fn main() {
 demo/main.stet draws six curves as SVG: `stet run demo/main.stet > curves.svg`.
 
 ## What's proved
+For any input:
+- `pinned`, `corner` and `with_tension` each set what they say and keep the rest of the knot, so the last of `pinned` and `corner` wins.
+- A knot with a NaN, an infinity, a zero direction or too low a tension is always refused. The refusal names the first such knot, and what's wrong with it. Other input can only be refused with `overflow`.
+- No call panics.
+
 For every curve that's returned:
 - Every point is an endpoint, unchanged and in order, with exactly one piece between consecutive points.
-- Unless a point is a corner or a repeat, its two handles are placed along one line through it, one behind and one ahead. At a pin, that line is the pin's. Handles are then rounded to floats, so one that's tiny beside its coordinates can be off the line or on the point.
+- Unless a point is a corner or a repeat, its two handles are placed along one line through it, one behind and one ahead. At a pin, that line is the pin's, scaled to length 1. Handles are then rounded to floats, so one that's tiny beside its coordinates can be off the line or on the point.
 - On an open path, moving, changing, adding or removing knots on one side of a pinned knot leaves the pieces on its other side the same, bit for bit.
 
-No call panics. A knot with a NaN, an infinity, a zero direction or too low a tension is always refused, and other input can only be refused with `overflow`.
+A path of valid knots is *ordinary* if no coordinate, tension or part of a pin is over 1e20 in size, each pin is at least 1e-20 along x or y, and any two different points are at least 1e-20 apart along x or y. For an ordinary path, of any length:
+- Scaling a pin to length 1 doesn't turn it, but for rounding.
+- The call succeeds, so there's no `overflow`.
+- No handle sits on its point, except in a piece that stays at one point. Call the distance between a piece's ends, divided by its tension, its *span*. Each handle is at least a sixteenth of the span from its point, unless the span is under 1e-12 of that point's larger coordinate. These distances are along x or y, whichever is more.
+
+The last two assume that Stet's `sin`, `cos` and `atan2` are about as accurate as their documentation says, since the prover can't follow them. That assumption is only tested.
 
 ## What's checked on every call
 No NaN or infinity is returned. The handles are checked, and the call fails with `overflow` if one isn't finite.
 
 ## What's only tested
-- The curve is Hobby's, with the bending balanced at each free point. It's compared with two of MetaPost's curves, with circles, and with a separate, dense version of the equations.
-- Handles have the right length, so they don't sit on their points, and a pin's vector is scaled to length 1 correctly.
-- A refusal names the right knot and reason, and there's no `overflow` while all coordinates are within 1e307 of zero.
+- The curve is Hobby's, with the bending balanced at each free point and handles of the right length. It's compared with two of MetaPost's curves, with circles, and with a separate, dense version of the equations. The balance is also measured along long, uneven paths.
+- Which side the curve takes where a path doubles back, or misses doing so by as little as 1e-14 radians.
+- On a path that isn't ordinary, there's no `overflow` while all coordinates are within 1e307 of zero, a pin is scaled correctly, and a huge or tiny path has the same shape as an ordinary one.
