@@ -46,11 +46,11 @@ For any input:
 
 For every curve that's returned:
 - Every point is an endpoint, unchanged and in order, with exactly one piece between consecutive points.
-- Unless a point is a corner or a repeat, its two handles are placed along one line through it, one behind and one ahead. At a pin, that line is the pin's, scaled to length 1. Handles are then rounded to floats, so one that's tiny beside its coordinates can be off the line or on the point.
+- Unless a point is a corner or a repeat, its two handles are placed along one line through it, one behind and one ahead. At a pin, that line follows the pin's vector once it's been scaled, which is covered below. Handles are then rounded to floats, so one that's tiny beside its coordinates can be off the line or on the point.
 - On an open path, moving, changing, adding or removing knots on one side of a pinned knot leaves the pieces on its other side the same, bit for bit.
 
 A path of valid knots is *ordinary* if no coordinate, tension or part of a pin is over 1e20 in size, each pin is at least 1e-20 along x or y, and any two different points are at least 1e-20 apart along x or y. For an ordinary path, of any length:
-- Scaling a pin to length 1 doesn't turn it, but for rounding.
+- A pin's vector is scaled to length 1 without being turned, but for rounding.
 - The call succeeds, so there's no `overflow`.
 - No handle sits on its point, except in a piece that stays at one point. Call the distance between a piece's ends, divided by its tension, its *span*. Each handle is at least a sixteenth of the span from its point, unless the span is under 1e-12 of that point's larger coordinate. These distances are along x or y, whichever is more.
 
