@@ -80,8 +80,11 @@ fn solve_dense(equations: [Equation]) -> List<F64> {
   var rows = equations.map(equation => {
     var row = List.filled(size, 0.0)
     for (column, factor) in equation.terms { row[column] += factor }
+
+    // Unscaled, a stiff stretch's row would win pivots that it has almost no say in.
+    largest = row.map(factor => factor.abs()).max() else panic("a row has no columns")
     row.push(equation.total)
-    row
+    row.map(entry => entry / largest)
   })
 
   for column in 0..size {
@@ -154,6 +157,17 @@ test "so is a curve whose points are off the grid" (
   var knots = knots_of(sketch)
   for at in 0..knots.size { knots[at].point += nudges[at].offset() }
   expect_handles(curve(knots, is_closed), Model { knots, is_closed }.handles(), 1e-9)
+}
+
+test "so is a curve whose stretches differ greatly in stiffness" {
+  knots = [
+    Knot(-44, -30).with_tension(10.8125),
+    Knot(-37, 3.0 / 512.0).with_tension(6.625),
+    Knot(-37, 0).with_tension(7.25),
+    Knot(-36.9375, 0),
+  ]
+
+  expect_handles(hobby.open_curve(knots), Model { knots, is_closed: false }.handles(), 1e-11)
 }
 
 test "so is a curve whose next point or pin is nearly straight back, or nearly straight ahead" {
