@@ -149,6 +149,15 @@ test "a very tight stretch is straight, and its neighbors line up with it" {
   )
 }
 
+test "two very tight stretches still meet without a kink" {
+  (x, y, tension) = each((100.0, 100.0, 1e17), (500_000.0, 5_000_000.0, 1e9))
+  knots = [Knot(x - 1.0, y), Knot(x, y), Knot(x, y + 1.0)]
+  pieces = open_curve(knots.map(knot => knot.with_tension(tension)))
+  for tangent in [pieces[0].end - pieces[0].end_handle, pieces[1].start_handle - pieces[1].start] {
+    expect tangent.x > 0.0 and (tangent.y / tangent.x).is_near(1.0, 0.004)
+  }
+}
+
 test "the tension on an open curve's last knot has no effect" {
   var knots = manual_knots()
   knots[4] = knots[4].with_tension(7)
