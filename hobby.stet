@@ -273,8 +273,16 @@ pub spec fn has_clear_handles(pieces: [Piece], knots: [Knot]) -> Bool {
 
 // Neither handle sits on its endpoint, where it would give the curve no direction.
 pub spec fn Piece.has_clear_handles(self, tension: F64) -> Bool {
-  span = (@end - @start).max_abs_component() / tension
+  span = span_of(@start, @end, tension)
   stands_off(@start, @start_handle, span) and stands_off(@end, @end_handle, span)
+}
+
+// The distance between two points, over the tension. No tension takes it below 1e-12 of their
+// largest coordinate.
+pub spec fn span_of(start: Point, end: Point, tension: F64) -> F64 {
+  distance = (end - start).max_abs_component()
+  largest = max(start.max_abs_component(), end.max_abs_component())
+  max(distance / tension, min(distance, 1e-12 * largest))
 }
 
 // The handle is at least a sixteenth of the span from its point, unless the span is so small beside

@@ -73,7 +73,7 @@ proof fn moves_from(point: Point, direction: Direction, distance: F64, span: F64
   }
 }
 
-spec fn Stretch.span(self) -> F64 { (@end - @start).max_abs_component() / @tension }
+spec fn Stretch.span(self) -> F64 { span_of(@start, @end, @tension) }
 
 proof fn moves_along_axis(from: F64, part: F64, distance: F64, span: F64) {
   require from.abs() <= 1e20, 0.7 <= part.abs() <= 1.001

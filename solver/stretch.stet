@@ -2,7 +2,7 @@
 
 part reach
 
-import ../hobby { Knot, Piece, are_apart, stands_off }
+import ../hobby { Knot, Piece, are_apart, span_of, stands_off }
 import ./plane { Direction, Point, direction_of, length_of }
 import ./rounding { is_unit }
 

@@ -3,7 +3,10 @@ import hobby { Knot, Piece, Point }
 
 import ./helpers { Mark, Sketch, curve, expect_handles, is_near, knots_at, knots_of }
 
-fn unit(vector: Point) -> Point { vector.normalize() else panic("a handle is on its endpoint") }
+fn unit(vector: Point) -> Point {
+  (vector / vector.max_abs_component()).normalize() else panic("a handle is on its endpoint")
+}
+
 fn leaving(piece: Piece) -> Point { unit(piece.start_handle - piece.start) }
 fn arriving(piece: Piece) -> Point { unit(piece.end - piece.end_handle) }
 fn is_dot(piece: Piece) -> Bool { piece.start == piece.end }
@@ -21,26 +24,51 @@ test "one piece joins each point to the next" (sketch: Sketch, is_closed: Bool) 
   }
 }
 
-test "directions match, except at a corner or a repeat" (sketch: Sketch, is_closed: Bool) {
-  knots = knots_of(sketch)
+fn expect_no_kinks(knots: [Knot], is_closed: Bool, tolerance: F64) {
   pieces = curve(knots, is_closed)
   for at, after in pieces {
     if at == 0 and not is_closed { continue }
     before = pieces[(at - 1).floor_mod(pieces.size)]
     if knots[at].join is :corner or is_dot(before) or is_dot(after) { continue }
-    expect is_near(arriving(before), leaving(after), 1e-11)
+    expect is_near(arriving(before), leaving(after), tolerance)
   }
 }
 
-test "the curve goes the way that it's pinned" (sketch: Sketch, is_closed: Bool) {
-  knots = knots_of(sketch)
+fn expect_pins_followed(knots: [Knot], is_closed: Bool, tolerance: F64) {
   for at, piece in curve(knots, is_closed) {
     if is_dot(piece) { continue }
-    if knots[at].join is :pinned(pin) { expect is_near(leaving(piece), unit(pin), 1e-11) }
+    if knots[at].join is :pinned(pin) { expect is_near(leaving(piece), unit(pin), tolerance) }
     if knots[(at + 1) % knots.size].join is :pinned(pin) {
-      expect is_near(arriving(piece), unit(pin), 1e-11)
+      expect is_near(arriving(piece), unit(pin), tolerance)
     }
   }
+}
+
+test "directions match, except at a corner or a repeat" (sketch: Sketch, is_closed: Bool) {
+  expect_no_kinks(knots_of(sketch), is_closed, 1e-11)
+}
+
+test "the curve goes the way that it's pinned" (sketch: Sketch, is_closed: Bool) {
+  expect_pins_followed(knots_of(sketch), is_closed, 1e-11)
+}
+
+type Doublings = Int where 0 <= it <= 60
+
+test "no tension makes a kink or loses a pin, at any size or place" (
+  sketch: Sketch,
+  doublings: [Doublings; 14],
+  origin: (i32, i32),
+  is_closed: Bool,
+) {
+  (scale, extra_doublings) = (each(1.0, 1e-290, 1e290), each(0, 950))
+  var knots = knots_of(sketch)
+  for at in 0..knots.size {
+    knots[at].point = (knots[at].point + Point { x: F64(origin.0), y: F64(origin.1) }) * scale
+    knots[at].tension = knots[at].tension.ldexp(doublings[at] + extra_doublings)
+  }
+
+  expect_no_kinks(knots, is_closed, 0.004)
+  expect_pins_followed(knots, is_closed, 0.002)
 }
 
 test "a path on whole coordinates that doubles straight back turns from x toward y" (
