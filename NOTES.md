@@ -22,4 +22,5 @@
 - Where the path doubles straight back, the curve turns from the x axis toward the y axis. So a closed path of two points is a round loop. "Straight back" means that the step out and the step back, subtracted as floats, point in exactly opposite directions, as they do along an axis or with whole coordinates under 1e15.
 - Any other turn goes to its own side, unless it's within about 1e-15 radians of straight back. There rounding chooses the side, even if the points are exactly in line, as (1, 3), (18, 54), (1.1, 3 × 1.1) are.
 - A handle is never more than four times as far from its endpoint as the piece's two ends are from each other, as in METAFONT.
+- No tension brings a handle closer to its endpoint than 1e-13 of the largest coordinate of the piece's ends, or a tenth of the distance between them if that's less.
 - If several knots are invalid, the first is reported. Within a knot, a bad point comes before a bad direction, and that before a bad tension.

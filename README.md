@@ -46,13 +46,13 @@ For any input:
 
 For every curve that's returned:
 - Every point is an endpoint, unchanged and in order, with exactly one piece between consecutive points.
-- Unless a point is a corner or a repeat, its two handles are placed along one line through it, one behind and one ahead. At a pin, that line follows the pin's vector once it's been scaled, which is covered below. Handles are then rounded to floats, so one that's tiny beside its coordinates can be off the line or on the point.
+- Unless a point is a corner or a repeat, its two handles are placed along one line through it, one behind and one ahead. At a pin, that line follows the pin's vector once it's been scaled, which is covered below. Handles are then rounded to floats. That they're long enough to survive it is covered below too.
 - On an open path, moving, changing, adding or removing knots on one side of a pinned knot leaves the pieces on its other side the same, bit for bit.
 
 A path of valid knots is *ordinary* if no coordinate, tension or part of a pin is over 1e20 in size, each pin is at least 1e-20 along x or y, and any two different points are at least 1e-20 apart along x or y. For an ordinary path, of any length:
 - A pin's vector is scaled to length 1 without being turned, but for rounding.
 - The call succeeds, so there's no `overflow`.
-- No handle sits on its point, except in a piece that stays at one point. Call the distance between a piece's ends, divided by its tension, its *span*. Each handle is at least a sixteenth of the span from its point, unless the span is under 1e-12 of that point's larger coordinate. These distances are along x or y, whichever is more.
+- Whatever the tension, no handle sits on its point, unless the piece's ends are closer together than 1e-12 of their largest coordinate. Each is at least a sixteenth of that limit from its point, and at least a sixteenth of the distance between the ends, divided by the tension. These distances are along x or y, whichever is more.
 
 The last two assume that Stet's `sin`, `cos` and `atan2` are about as accurate as their documentation says, since the prover can't follow them. That assumption is only tested.
 
@@ -61,5 +61,6 @@ No NaN or infinity is returned. The handles are checked, and the call fails with
 
 ## What's only tested
 - The curve is Hobby's, with the bending balanced at each free point and handles of the right length. It's compared with two of MetaPost's curves, with circles, and with a separate, dense version of the equations. The balance is also measured along long, uneven paths.
+- After rounding, the directions on the two sides of a point match to about a quarter of a degree at any tension, and to 1e-11 in a sketch of everyday numbers.
 - Which side the curve takes where a path doubles back, or misses doing so by as little as 1e-14 radians.
 - On a path that isn't ordinary, there's no `overflow` while all coordinates are within 1e307 of zero, a pin is scaled correctly, and a huge or tiny path has the same shape as an ordinary one.

@@ -36,9 +36,30 @@ proof fn reach_is_bounded(numerator: F64, denominator: F64, tension: F64, length
   prove 0.105 / tension <= reach <= 4.0
 }
 
+spec fn Stretch.is_clear_length(self, distance: F64) -> Bool {
+  1e-43 <= distance <= 4.0 * @length and distance >= 0.095 * @span()
+}
+
+// Hobby's length keeps up with a span that the tension sets, and the shortest length with any
+// other.
+proof fn covers_span(velocity: F64, length: F64, tension: F64, distance: F64, largest: F64) {
+  require 0.75 <= tension <= 1e20, 1e-21 <= length <= 1e21, 0.0 <= largest <= 1e20
+  require 0.0 <= distance <= 3e20, length >= 0.99 * distance
+  require 0.1 * length / tension <= velocity <= 4.0 * length
+
+  spec chosen = max(velocity, 0.1 * min(length, 1e-12 * largest))
+  claim 1e-43 <= chosen <= 4.0 * length
+  claim chosen >= 0.095 * max(distance / tension, min(distance, 1e-12 * largest))
+
+  prove 1e-43 <= velocity <= 5e21
+  prove 1e-43 <= chosen <= 5e21
+  prove velocity >= 0.095 * (distance / tension)
+  prove chosen >= 0.095 * min(distance, 1e-12 * largest)
+}
+
 proof fn moves_off(stretch: Stretch, direction: Direction, distance: F64) {
   require stretch.is_ordinary(), is_unit(direction, 1e-12)
-  require 0.1 * stretch.length / stretch.tension <= distance <= 4.0 * stretch.length
+  require stretch.is_clear_length(distance)
 
   spec start_handle = stretch.start + direction * distance
   spec end_handle = stretch.end - direction * distance
@@ -48,7 +69,6 @@ proof fn moves_off(stretch: Stretch, direction: Direction, distance: F64) {
 
   prove 1e-43 <= distance <= 5e21
   prove 0.0 <= stretch.span() <= 1e21
-  prove distance >= 0.095 * stretch.span()
   moves_from(stretch.start, direction, distance, stretch.span())
   moves_from(stretch.end, direction, distance, stretch.span())
 }

@@ -60,8 +60,24 @@ fn Angle.between(from: Direction, to: Direction) -> Angle {
   Angle { sin: from.cross(to), cos: from.dot(to) }
 }
 
-// Hobby's velocity function, from the curve's angles with the chord at this end and at the other.
+// However high the tension, a handle stays some hundreds of floats from its point if the chord has
+// room for that. Any closer, and rounding would turn it or put it on the point, which makes a kink.
 fn Stretch.handle_length(self, near: Angle, far: Angle) -> F64 {
+  claim not (result < 0.0)
+  claim if @is_ordinary() and near.is_unit() and far.is_unit() { @is_clear_length(result) }
+
+  largest = max(@start.max_abs_component(), @end.max_abs_component())
+  shortest = 0.1 * min(@length, 1e-12 * largest)
+  velocity = @velocity(near, far)
+  proof if @is_ordinary() and near.is_unit() and far.is_unit() {
+    covers_span(velocity, @length, @tension, (@end - @start).max_abs_component(), largest)
+  }
+
+  max(velocity, shortest)
+}
+
+// Hobby's length for a handle, from the curve's angles with the chord at this end and at the other.
+fn Stretch.velocity(self, near: Angle, far: Angle) -> F64 {
   claim not (result < 0.0)
   claim if @is_ordinary() and near.is_unit() and far.is_unit() {
     0.1 * @length / @tension <= result <= 4.0 * @length
