@@ -121,6 +121,11 @@ test "handles stop at four chords when both pins point backward" {
   expect_handles(pieces, [[-4.0, 0.0, 5.0, 0.0]], 0.0)
 }
 
+test "they do so on a slant too, however tight the stretch" {
+  pieces = open_curve([Knot(0, 0).pinned(-1, -1).with_tension(1e16), Knot(1, 1).pinned(-1, -1)])
+  expect_handles(pieces, [[-4.0, -4.0, 5.0, 5.0]], 1e-14)
+}
+
 test "a repeat with two pins is a corner with chosen directions" {
   pieces = open_curve([Knot(1, 0), Knot(0, 1).pinned(-1, 0), Knot(0, 1).pinned(0, 1), Knot(1, 2)])
   expect_handles(
