@@ -148,6 +148,27 @@ test "a huge or tiny sketch has the same shape" (sketch: Sketch, is_closed: Bool
   expect_handles(scaled, expected, 1e-9 * scale)
 }
 
+// The pins miss straight back by any amount, down to none. Multiplying by `turn` rounds nothing.
+test "a piece has the same shape whichever way it's turned, at any tension" (
+  turn: (i8, i8),
+  misses: (i8, i8),
+  doublings: Doublings,
+) {
+  if turn == (0, 0) { return }
+  places = each(0, 10, 20, 30, 40)
+  pins = [misses.0, misses.1].map(miss => Point { x: -1.0, y: F64(miss).ldexp(-places) })
+  (end, tension) = (Point { x: F64(turn.0), y: F64(turn.1) }, F64(1).ldexp(doublings))
+  level = pinned_piece(Point { x: 1.0, y: 0.0 }, pins, tension)
+  turned = pinned_piece(end, pins.map(pin => pin.rotate(end)), tension)
+  expect is_near(turned.start_handle, level.start_handle.rotate(end), 1e-5 * end.length())
+  expect is_near(turned.end_handle, level.end_handle.rotate(end), 1e-5 * end.length())
+}
+
+fn pinned_piece(end: Point, pins: [Point], tension: F64) -> Piece {
+  from = Knot { point: Point.zero(), join: :pinned(pins[0]), tension }
+  hobby.open_curve([from, Knot { point: end, join: :pinned(pins[1]) }])[0]
+}
+
 // Any floats at all, from their bits.
 type RawKnot { x: u64, y: u64, pin: (u64, u64)?, tension: u64 }
 
