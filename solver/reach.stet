@@ -28,9 +28,10 @@ proof fn under_tangent(sines: F64, squares: F64, gap: F64) {
 // The denominator may be zero, and then the quotient is infinite.
 proof fn reach_is_bounded(numerator: F64, denominator: F64, tension: F64, length: F64) {
   require 0.75 <= tension <= 1e20, 1e-21 <= length <= 1e21
-  require 1e-21 <= numerator <= 10.0, numerator >= 0.65 / tension, denominator.abs() <= 6.01
+  require 1e-21 <= numerator <= 10.0, numerator >= 0.65 / tension, denominator <= 6.01
+  require denominator > 0.0 or identical(denominator, 0.0)
 
-  spec reach = min((numerator / denominator).abs(), 4.0)
+  spec reach = min(numerator / denominator, 4.0)
   claim 0.1 * length / tension <= reach * length <= 4.0 * length
 
   prove 0.105 / tension <= reach <= 4.0

@@ -60,6 +60,13 @@ fn Angle.between(from: Direction, to: Direction) -> Angle {
   Angle { sin: from.cross(to), cos: from.dot(to) }
 }
 
+// Near half a turn, a plain `1.0 + @cos` is all rounding, and only the sine still shows the angle.
+fn Angle.one_plus_cos(self) -> F64 {
+  claim if @is_unit() { 0.0 <= result <= 2.001 }
+
+  (@sin * @sin + (1.0 + @cos) * (1.0 + @cos)) / 2.0
+}
+
 // However high the tension, a handle stays some hundreds of floats from its point if the chord has
 // room for that. Any closer, and rounding would turn it or put it on the point, which makes a kink.
 fn Stretch.handle_length(self, near: Angle, far: Angle) -> F64 {
@@ -78,7 +85,6 @@ fn Stretch.handle_length(self, near: Angle, far: Angle) -> F64 {
 
 // Hobby's length for a handle, from the curve's angles with the chord at this end and at the other.
 fn Stretch.velocity(self, near: Angle, far: Angle) -> F64 {
-  claim not (result < 0.0)
   claim if @is_ordinary() and near.is_unit() and far.is_unit() {
     0.1 * @length / @tension <= result <= 4.0 * @length
   }
@@ -86,14 +92,14 @@ fn Stretch.velocity(self, near: Angle, far: Angle) -> F64 {
   skew = (near.sin - far.sin / 16.0) * (far.sin - near.sin / 16.0) * (near.cos - far.cos)
   numerator = (2.0 + F64(2).sqrt() * skew) / @tension
   golden = (F64(5).sqrt() - 1.0) / 2.0
-  denominator = 3.0 * (1.0 + golden * near.cos + (1.0 - golden) * far.cos)
+  denominator = 3.0 * (golden * near.one_plus_cos() + (1.0 - golden) * far.one_plus_cos())
   proof if @is_ordinary() and near.is_unit() and far.is_unit() {
     skew_is_small(near, far)
     reach_is_bounded(numerator, denominator, @tension, @length)
   }
 
-  // The denominator can be zero, or be rounded to just under it.
-  min((numerator / denominator).abs(), max_reach) * @length
+  // The denominator can be zero.
+  min(numerator / denominator, max_reach) * @length
 }
 
 // What's known of a stretch between two ordinary knots that are apart.
