@@ -283,6 +283,13 @@ test "sizes and tensions from both ends of the range of floats can be mixed" {
   expect closed_curve(knots).size == 4
 }
 
+test "a tiny stretch beside a huge, tight one gives the same curve from either end" {
+  (tiny, huge, tension) = (Knot(-1e-310, 0), Knot(0, 1e307), F64.max_value())
+  forward = open_curve([tiny, Knot(0, 0).with_tension(tension), huge])
+  backward = open_curve([huge.with_tension(tension), Knot(0, 0), tiny])
+  expect helpers.is_near(backward[1].start_handle, forward[0].end_handle, 1e-320)
+}
+
 fn message(problem: Problem) -> Text { "{problem}" }
 
 test message {
