@@ -67,3 +67,43 @@ test "the bending is balanced all along a long, uneven path" (seed: u64, is_clos
     expect is_balanced(around, knots[second].tension, knots[third].tension)
   }
 }
+
+// A stretch here has a length of 4 to the power of `size`, and a tension of 2 to the power of
+// `tightness`, so that stiffnesses can be compared by their exponents, where nothing overflows.
+type Exponents { size: Int, tightness: Int }
+
+fn Exponents.length(self) -> F64 { F64(1).ldexp(2 * @size) }
+fn Exponents.tension(self) -> F64 { F64(1).ldexp(@tightness) }
+
+// How many times harder it is to bend `after` than `before`, when their far ends are free.
+fn stiffness_ratio(after: Exponents, before: Exponents) -> F64 {
+  exponent = 2 * ((after.tightness - after.size) - (before.tightness - before.size))
+  ((3.0 - 2.0 / after.tension()) / (3.0 - 2.0 / before.tension())).ldexp(exponent)
+}
+
+test "two stretches share a turn by their stiffness, across the whole range of floats" {
+  stretches = [-537, -520, -515, -510, -250, 0, 250, 500, 505, 509].flat_map(size => {
+    [0, 1, 5, 250, 500, 750, 1015, 1020, 1023].map(tightness => Exponents { size, tightness })
+  })
+
+  for before in stretches {
+    for after in stretches {
+      // The direction is read from the longer piece, which needs enough digits to show it.
+      if max(before.size, after.size) < -250 { continue }
+      pieces = hobby.open_curve([
+        Knot(-before.length(), 0).with_tension(before.tension()),
+        Knot(0, 0).with_tension(after.tension()),
+        Knot(0, after.length()),
+      ])
+
+      tangent = if before.size > after.size {
+        -pieces[0].end_handle
+      } else {
+        pieces[1].start_handle
+      }
+
+      expected = tau / 4.0 / (1.0 + 1.0 / stiffness_ratio(after, before))
+      expect tangent.y.atan2(tangent.x).is_near(expected, 1e-12)
+    }
+  }
+}
