@@ -109,9 +109,9 @@ fn balanced_row(before: Stretch, after: Stretch, turn: F64, next_turn: F64) -> R
   }
 
   // A stretch's stiffness is its tension squared, over its length. The row is scaled so that the
-  // two weights add up to 1, which keeps it in range however unlike the stretches are. Neither
-  // factor of the ratio can round to 0, so it's never infinity times 0.
-  ratio = (after.tension / before.tension) * (before.length.sqrt() / after.length.sqrt())
+  // two weights add up to 1, which keeps it in range however unlike the stretches are. In this
+  // order, and with the halves, a step leaves the range of floats only if a weight is as good as 0.
+  ratio = 0.5 * after.tension / before.tension * before.length.sqrt() / (0.5 * after.length.sqrt())
   before_weight = 1.0 / (1.0 + ratio * ratio)
   after_weight = 1.0 - before_weight
   prove if before.is_ordinary() and after.is_ordinary() { not ratio.is_nan() }
