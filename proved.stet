@@ -3,18 +3,20 @@ import ./hobby { Knot, open_curve }
 import ./solver/path
 
 // Two paths agree up to and including a pinned knot. Whatever follows it in each, their pieces up
-// to that knot are the same, bit for bit.
+// to that knot are the same, bit for bit. Its tension counts as part of what follows.
 pub proof fn later_edits_stop_at_a_pin(knots: [Knot], edited: [Knot], pin: Size) {
   require pin < knots.size, pin < edited.size, knots[pin].join is :pinned(_)
-  require identical(knots[..pin + 1], edited[..pin + 1])
+  require identical(knots[..pin], edited[..pin])
+  require identical(knots[pin].point, edited[pin].point)
+  require identical(knots[pin].join, edited[pin].join)
 
   claim if open_curve(knots) returns pieces {
     if open_curve(edited) returns redrawn { identical(pieces[..pin], redrawn[..pin]) }
   }
 
   if pin > 0 {
-    path.section_stands_alone(knots, 0, pin)
-    path.section_stands_alone(edited, 0, pin)
+    path.section_stands_alone(knots, 0, pin, knots[..pin + 1])
+    path.section_stands_alone(edited, 0, pin, knots[..pin + 1])
   }
 }
 
@@ -27,6 +29,6 @@ pub proof fn earlier_edits_stop_at_a_pin(knots: [Knot], pin: Size, edited: [Knot
     if open_curve(edited) returns redrawn { identical(pieces[pin..], redrawn[moved..]) }
   }
 
-  path.section_stands_alone(knots, pin, knots.size - 1)
-  path.section_stands_alone(edited, moved, edited.size - 1)
+  path.section_stands_alone(knots, pin, knots.size - 1, knots[pin..])
+  path.section_stands_alone(edited, moved, edited.size - 1, knots[pin..])
 }

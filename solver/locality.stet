@@ -46,17 +46,26 @@ spec fn run_end(knots: [Knot], at: Int) -> Int {
   if is_boundary(knots, at + 1) { at + 1 } else { run_end(knots, at + 1) }
 }
 
+// Two open paths differ at most in the last knot's tension, which belongs to no stretch.
+pub spec fn are_alike(a: [Knot], b: [Knot]) -> Bool {
+  a.size == b.size and every at, knot in a {
+    identical(knot.point, b[at].point)
+      and identical(knot.join, b[at].join)
+      and (at == a.size - 1 or identical(knot.tension, b[at].tension))
+  }
+}
+
 // Between two pins, or a pin and an end, a path has the pieces that those knots have by themselves.
-pub proof fn section_stands_alone(knots: [Knot], first: Size, last: Size) {
-  require first < last < knots.size
+pub proof fn section_stands_alone(knots: [Knot], first: Size, last: Size, section: [Knot]) {
+  require first < last < knots.size, are_alike(section, knots[first..last + 1])
   require first == 0 or knots[first].join is :pinned(_)
   require last == knots.size - 1 or knots[last].join is :pinned(_)
 
-  claim identical(open_pieces(knots)[first..last], open_pieces(knots[first..last + 1]))
+  claim identical(open_pieces(knots)[first..last], open_pieces(section))
 
-  (whole, alone) = (open_pieces(knots), open_pieces(knots[first..last + 1]))
+  (whole, alone) = (open_pieces(knots), open_pieces(section))
   prove every at in first..last { identical(whole[at], alone[at - first]) } by {
-    same_piece(knots, whole, first, last, alone, at)
+    same_piece(knots, whole, first, last, section, alone, at)
   }
 }
 
@@ -65,18 +74,28 @@ proof fn same_piece(
   whole: [Piece],
   first: Size,
   last: Size,
+  section: [Knot],
   alone: [Piece],
   at: Size,
 ) {
   require knots.size <= 1 << 48
   require first <= at < last, is_boundary(knots, first), is_boundary(knots, last)
+  require are_alike(section, knots[first..last + 1])
   require whole.size == knots.size - 1, draws_each_run(whole, knots)
-  require alone.size == last - first, draws_each_run(alone, knots[first..last + 1])
+  require alone.size == last - first, draws_each_run(alone, section)
 
   claim identical(whole[at], alone[at - first])
 
   // The run that has this piece lies inside the section, and is one of the section's runs too.
-  section = knots[first..last + 1]
   (start, end) = (run_start(knots, at), run_end(knots, at))
   prove is_run(section, start - first, end - first)
+  same_run(section[start - first..end - first + 1], knots[start..end + 1])
+}
+
+proof fn same_run(a: [Knot], b: [Knot]) {
+  require a.size >= 2, are_alike(a, b)
+  require every at in 1..a.size - 1 { a[at].join is :smooth }
+  require a.size == 2 or every at in 1..a.size { a[at - 1].point != a[at].point }
+
+  claim identical(run_pieces(a), run_pieces(b))
 }

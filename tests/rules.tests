@@ -122,7 +122,11 @@ test "no edit reaches past a pin" (left: Sketch, mark: Mark, right: Sketch, edit
   if pin[0].join is not :pinned(_) { return }
 
   pieces = hobby.open_curve(before + pin + after)
-  expect hobby.open_curve(before + pin + other)[..before.size] == pieces[..before.size]
+  for tension in [pin[0].tension, 0.75, 1e6] {
+    redrawn = hobby.open_curve(before + [pin[0].with_tension(tension)] + other)
+    expect redrawn[..before.size] == pieces[..before.size]
+  }
+
   expect hobby.open_curve(other + pin + after).last_items(after.size)
     == pieces.last_items(after.size)
 }
