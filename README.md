@@ -45,7 +45,7 @@ For any input:
 - No call panics.
 
 For every curve that's returned:
-- Every point is an endpoint, unchanged and in order, with exactly one piece between consecutive points.
+- Every point is an endpoint, unchanged and in order, with exactly one piece between consecutive points. A repeat's piece stays at its point.
 - Unless a point is a corner or a repeat, its two handles are placed along one line through it, one behind and one ahead. At a pin, that line follows the pin's vector once it's been scaled, which is covered below. Handles are then rounded to floats. That they're long enough to survive it is covered below too.
 - On an open path, moving, changing, adding or removing knots on one side of a pinned knot leaves the pieces on its other side the same, bit for bit.
 

@@ -196,7 +196,12 @@ pub spec fn joins_up(pieces: [Piece], knots: [Knot]) -> Bool {
   pieces.size <= knots.size and every at, piece in pieces {
     identical(piece.start, knots[at].point)
       and identical(piece.end, knots[if at + 1 < knots.size { at + 1 } else { 0 }].point)
+      and piece.stays_if_repeat()
   }
+}
+
+pub spec fn Piece.stays_if_repeat(self) -> Bool {
+  if @start == @end { @start_handle == @start and @end_handle == @end }
 }
 
 // This covers each knot but the first. A closed curve has a separate claim for that one.
