@@ -25,8 +25,10 @@ pub fn open_pieces(knots: [Knot]) -> List<Piece> {
   var pieces = List<Piece>(), start = 0
   for end in 1..knots.size {
     invariant start < end and pieces.size == start
-    invariant joins_up(pieces, knots)
     invariant knots.size == 0 or is_boundary(knots, start)
+
+    // The pieces so far keep the rules that the whole curve has to.
+    invariant joins_up(pieces, knots)
     invariant has_no_stray_kink(pieces, knots) and follows_pins(pieces, knots)
 
     // The run so far has no break, so none of its stretches is a repeat.

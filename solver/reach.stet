@@ -51,11 +51,6 @@ proof fn covers_span(velocity: F64, length: F64, tension: F64, distance: F64, la
   spec chosen = max(velocity, 0.1 * min(length, 1e-12 * largest))
   claim 1e-43 <= chosen <= 4.0 * length
   claim chosen >= 0.095 * max(distance / tension, min(distance, 1e-12 * largest))
-
-  prove 1e-43 <= velocity <= 5e21
-  prove 1e-43 <= chosen <= 5e21
-  prove velocity >= 0.095 * (distance / tension)
-  prove chosen >= 0.095 * min(distance, 1e-12 * largest)
 }
 
 proof fn moves_off(stretch: Stretch, direction: Direction, distance: F64) {

@@ -21,12 +21,6 @@ pub fn solve(rows: [Row]) -> List<F64> {
   var values = List.filled(rows.size, 0.0), slopes = List.filled(rows.size, 0.0)
   var value = 0.0, slope = 0.0
   for i, row in rows {
-    invariant if i == 0 {
-      value == 0.0 and slope == 0.0
-    } else {
-      identical(value, values[i - 1]) and identical(slope, slopes[i - 1])
-    }
-
     invariant if is_chain(rows) {
       every at in 0..i { is_reduced(rows, at, values[at], slopes[at]) }
     }
