@@ -135,6 +135,11 @@ test "a repeat with two pins is a corner with chosen directions" {
   )
 }
 
+test "a pin on a copy that has no side of its own does nothing" {
+  rest = [Knot(0, 0), Knot(3, 0)]
+  expect open_curve([Knot(0, 0).pinned(0, 1)] + rest) == [dot_at(0, 0)] + open_curve(rest)
+}
+
 test "tension shortens a piece's handles in proportion" {
   tension = each(0.75, 2.0, 100.0)
   pieces = open_curve([Knot(1, 0).pinned(0, 1).with_tension(tension), Knot(0, 1)])
