@@ -1,12 +1,7 @@
 # Notes
 
 ## Open questions about the spec
-- **What does an open path of one point give?** It has no consecutive points, yet every point has to appear as an endpoint. It gives one piece that stays at the point, so that the point isn't lost.
-- **Is it a repeat when a closed path's last point equals its first?** It's taken as one, so the curve may have a corner there. To close smoothly, list the point once.
-- **Should a path that's within rounding of doubling straight back count as doubling back?** It doesn't, so (0, 0), (3, 9), (1, 3) bulges to one side, and (0, 0), (0.3, 0.9), (0.1, 0.3) to the other. A tolerance would make those two agree, but would send some real turns to the wrong side, and the jump would only move to the tolerance's edge.
 - **Should points that differ only by rounding count as a repeat?** They don't. So the step from (0.3, 1) to (0.1 + 0.2, 1) forces the curve to be level there, and it swings wide on both sides. Such a piece is also too short for handles, so a pin on it can leave a kink, which the spec allows only at a repeat. A tolerance would give a plain corner, but would merge some points that were meant to differ.
-- **Should a pin on one copy of a repeat steer the other copy's side too?** It doesn't, as in METAFONT. So if a path's first point is pinned and then given again without the pin, the pin silently does nothing. It could instead pass to copies that have no pin or corner of their own.
-- **Should points that are further apart than the largest float be drawn?** They're refused with `overflow`, though the line from (-1e308, 0) to (1e308, 0) has handles that would fit. Scaling such a stretch down first would draw it.
 
 ## Rules that must always hold
 1. The curve goes through my points: each is an endpoint, unchanged and in order, with exactly one piece between consecutive points.
@@ -17,14 +12,16 @@
 6. I never get a NaN or an infinity to draw. An invalid knot is refused with the reason, and so is a curve in which a handle or a distance is too large for a float. Nothing else is.
 
 ## Other rules
-- No knots give no pieces.
+- No knots give no pieces. An open path of one point gives one piece that stays there.
+- A closed path that ends on its first point has a repeat there.
 - A knot is smooth, pinned or a corner, and the last of `pinned` and `corner` to be called wins.
 - A stretch has one tension, for both of its ends. The tension on an open path's last knot has no effect, but has to be valid.
 - At a free end or a corner, the curve bends as much as at the next knot (METAFONT's curl of 1). A stretch that's free at both ends is a straight line.
-- A repeat means exactly equal coordinates. A pin on one copy steers only that copy's side.
+- A repeat means exactly equal coordinates. A pin on one copy steers only that copy's side, and never passes to another copy.
 - Where the path doubles straight back, the curve turns from the x axis toward the y axis. So a closed path of two points is a round loop. "Straight back" means that the step out and the step back, subtracted as floats, point in exactly opposite directions, as they do along an axis or with whole coordinates under 1e15.
 - Any other turn goes to its own side, unless it's within about 1e-15 radians of straight back. There rounding chooses the side, even if the points are exactly in line, as (1, 3), (18, 54), (1.1, 3 × 1.1) are.
 - A pin that points straight back along its stretch counts as half a turn from that stretch, from the x axis toward the y axis.
 - A handle is never more than four times as far from its endpoint as the piece's two ends are from each other, as in METAFONT. Where both of a piece's directions point straight back, its handles are that long however tight it is, up to a tension of about 1e28. Past that, rounding may shorten them.
 - No tension brings a handle closer to its endpoint than 1e-13 of the largest coordinate of the piece's ends, or a tenth of the distance between them if that's less.
+- Consecutive points that are further apart than the largest float are refused with `overflow`, even if the handles would fit.
 - If several knots are invalid, the first is reported. Within a knot, a bad point comes before a bad direction, and that before a bad tension.

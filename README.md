@@ -31,7 +31,7 @@ fn main() {
 | `knot.corner()` | Lets each side take its own direction. |
 | `knot.with_tension(t)` | Tightens the stretch that follows. It's 1 unless you set it, and at least 0.75. |
 
-- A point that's given twice in a row is a *repeat*. It gets a piece that stays at that point, and acts as a corner. Pin the two copies differently for a corner whose directions you choose. A pin steers only its own copy's side.
+- A point that's given twice in a row is a *repeat*. It gets a piece that stays at that point, and acts as a corner. Pin the two copies differently for a corner whose directions you choose. A pin steers only its own copy's side, so a pin on the outer copy of a repeated end point does nothing.
 - A repeat takes exactly equal coordinates. Points that differ only by rounding steer the curve along the tiny step between them, so merge those first.
 - Where a path doubles straight back, the curve could bulge to either side. It turns from the x axis toward the y axis, but only if the steps out and back are exactly opposite as floats. Otherwise rounding may choose: (0, 0), (3, 9), (1, 3) bulges to one side, and (0, 0), (0.3, 0.9), (0.1, 0.3) to the other. Pin the turning point to choose for yourself.
 - Both calls fail with a `Problem`: `bad_point`, `bad_direction` or `bad_tension`, with the knot's position, or `overflow` if the curve is too large for 64-bit floats.

@@ -138,6 +138,10 @@ test "a repeat with two pins is a corner with chosen directions" {
 test "a pin on a copy that has no side of its own does nothing" {
   rest = [Knot(0, 0), Knot(3, 0)]
   expect open_curve([Knot(0, 0).pinned(0, 1)] + rest) == [dot_at(0, 0)] + open_curve(rest)
+  expect open_curve(rest + [Knot(3, 0).pinned(0, 1)]) == open_curve(rest) + [dot_at(3, 0)]
+
+  pieces = open_curve([Knot(0, 0).pinned(0, 1), Knot(0, 0), Knot(100, 0)])
+  expect_handles(pieces[1..], [[33.3333, 0.0, 66.6667, 0.0]], 5e-5)
 }
 
 test "tension shortens a piece's handles in proportion" {
