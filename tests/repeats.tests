@@ -1,0 +1,77 @@
+// Points that differ only by rounding are a repeat, and points that differ by more aren't.
+import hobby { Knot, Piece, Point, closed_curve, open_curve }
+
+import ./helpers { expect_handles, knots_at }
+
+// Handles are written here to four decimal places.
+const tolerance = 5e-5
+
+fn repeat_piece(from: Knot, to: Knot) -> Piece {
+  Piece { start: from.point, start_handle: from.point, end_handle: to.point, end: to.point }
+}
+
+test "a loop that ends within rounding of its first point has a repeat there" {
+  knots = [
+    Knot(400, 300),
+    Knot(300, 400),
+    Knot(200, 300),
+    Knot(300, 200),
+    Knot(400.00000000000006, 300),
+  ]
+
+  pieces = closed_curve(knots)
+  expect pieces.size == 5 and pieces[4] == repeat_piece(knots[4], knots[0])
+  expect_handles(
+    [pieces[0], pieces[3]],
+    [[400.0, 355.2285, 355.2285, 400.0], [355.2285, 200.0, 400.0, 244.7715]],
+    tolerance,
+  )
+}
+
+test "0.3 and 0.1 + 0.2 are a repeat, and a pin on one steers only its own side" {
+  (second, first_handles) = each(
+    (Knot(0.3, 1), [0.1, 0.3333, 0.2, 0.6667]),
+    (Knot(0.3, 1).pinned(0, 1), [0.1957, 0.2968, 0.3, 0.6445]),
+  )
+
+  third = Knot(F64(0.1) + F64(0.2), 1)
+  expect third.point != second.point
+
+  pieces = open_curve([Knot(0, 0), second, third, Knot(0.6, 0)])
+  expect pieces.size == 3 and pieces[1] == repeat_piece(second, third)
+  expect_handles([pieces[0], pieces[2]], [first_handles, [0.4, 0.6667, 0.5, 0.3333]], tolerance)
+}
+
+test "each pair that's under the limit is a repeat, even if the gaps add up to more" {
+  heights = each<List<F64>>([0.0, 0.9e-9], [0.0, 0.6e-9, 1.2e-9])
+  copies = heights.map(y => Knot(1000, y))
+  pieces = open_curve([Knot(900, 0)] + copies + [Knot(900, 100)])
+  expect pieces.size == copies.size + 1
+  for at in 1..copies.size {
+    expect pieces[at] == repeat_piece(copies[at - 1], copies[at])
+  }
+
+  expect_handles(
+    [pieces[0], pieces[copies.size]],
+    [[933.3333, 0.0, 966.6667, 0.0], [966.6667, 33.3333, 933.3333, 66.6667]],
+    tolerance,
+  )
+}
+
+test "a pair that's just over the limit isn't a repeat" {
+  pieces = open_curve([Knot(900, 0), Knot(1000, 0), Knot(1000, 1.1e-9), Knot(900, 100)])
+  expect_handles(
+    [pieces[0], pieces[2]],
+    [[900.0, -66.6667, 1000.0, -66.6667], [1000.0, 55.2285, 955.2285, 100.0]],
+    tolerance,
+  )
+}
+
+test "nor is a tiny step from the origin, however far away the other points are" {
+  pieces = open_curve([Knot(-100, 0), Knot(0, 0), Knot(0, 1e-15), Knot(-100, 100)])
+  expect_handles(
+    [pieces[0], pieces[2]],
+    [[-100.0, -66.6667, 0.0, -66.6667], [0.0, 55.2285, -44.7715, 100.0]],
+    tolerance,
+  )
+}
