@@ -200,8 +200,16 @@ pub spec fn joins_up(pieces: [Piece], knots: [Knot]) -> Bool {
   }
 }
 
+// Whether two consecutive points count as one point that's given twice.
+pub spec fn is_repeat(a: Point, b: Point) -> Bool {
+  limit = 1e-12 * max(max(a.x.abs(), a.y.abs()), max(b.x.abs(), b.y.abs()))
+  a == b or ((b.x - a.x).abs() < limit and (b.y - a.y).abs() < limit)
+}
+
 pub spec fn Piece.stays_if_repeat(self) -> Bool {
-  if @start == @end { @start_handle == @start and @end_handle == @end }
+  if is_repeat(@start, @end) {
+    identical(@start_handle, @start) and identical(@end_handle, @end)
+  }
 }
 
 // This covers each knot but the first. A closed curve has a separate claim for that one.
@@ -213,8 +221,8 @@ pub spec fn has_no_stray_kink(pieces: [Piece], knots: [Knot]) -> Bool {
 // Unless the knot is a corner or a repeat, the pieces on its two sides go the same way there.
 pub spec fn flows_through(before: Piece, knot: Knot, after: Piece) -> Bool {
   knot.join is :corner
-    or before.start == before.end
-    or after.start == after.end
+    or is_repeat(before.start, before.end)
+    or is_repeat(after.start, after.end)
     or any direction: Point {
       before.arrives_along(direction) and after.leaves_along(direction)
     }
@@ -228,7 +236,7 @@ pub spec fn follows_pins(pieces: [Piece], knots: [Knot]) -> Bool {
 }
 
 pub spec fn Piece.follows(self, from: Knot, to: Knot) -> Bool {
-  if @start != @end {
+  if not is_repeat(@start, @end) {
     (if from.join is :pinned(vector) { @leaves_along(plane.direction_of(vector)) })
       and (if to.join is :pinned(vector) { @arrives_along(plane.direction_of(vector)) })
   }
@@ -251,7 +259,7 @@ pub spec fn Piece.arrives_along(self, direction: Point) -> Bool {
 pub spec fn is_ordinary(knots: [Knot]) -> Bool {
   every knot in knots {
     knot.is_ordinary() and every other in knots {
-      knot.point == other.point or are_apart(knot.point, other.point)
+      is_repeat(knot.point, other.point) or are_apart(knot.point, other.point)
     }
   }
 }
@@ -272,7 +280,8 @@ pub spec fn are_apart(a: Point, b: Point) -> Bool {
 
 pub spec fn has_clear_handles(pieces: [Piece], knots: [Knot]) -> Bool {
   pieces.size <= knots.size and every at, piece in pieces {
-    piece.is_finite() and (piece.start == piece.end or piece.has_clear_handles(knots[at].tension))
+    piece.is_finite()
+      and (is_repeat(piece.start, piece.end) or piece.has_clear_handles(knots[at].tension))
   }
 }
 
@@ -287,13 +296,10 @@ pub spec fn Piece.has_clear_handles(self, tension: F64) -> Bool {
 pub spec fn span_of(start: Point, end: Point, tension: F64) -> F64 {
   distance = (end - start).max_abs_component()
   largest = max(start.max_abs_component(), end.max_abs_component())
-  max(distance / tension, min(distance, 1e-12 * largest))
+  max(distance / tension, 1e-12 * largest)
 }
 
-// The handle is at least a sixteenth of the span from its point, unless the span is so small beside
-// the point's coordinates that rounding could swallow it.
+// The handle is at least a sixteenth of the span from its point.
 pub spec fn stands_off(point: Point, handle: Point, span: F64) -> Bool {
-  if span >= 1e-12 * point.max_abs_component() {
-    (handle - point).max_abs_component() >= span / 16.0
-  }
+  (handle - point).max_abs_component() >= span / 16.0
 }

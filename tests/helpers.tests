@@ -6,6 +6,12 @@ pub fn is_near(a: Point, b: Point, tolerance: F64) -> Bool {
   a.x.is_near(b.x, tolerance) and a.y.is_near(b.y, tolerance)
 }
 
+// The rule for a repeat, as README.md words it.
+pub fn is_repeat(a: Point, b: Point) -> Bool {
+  largest = [a.x, a.y, b.x, b.y].map(part => part.abs()).max() else panic("there are four")
+  a == b or [a.x - b.x, a.y - b.y].all(gap => gap.abs() < 1e-12 * largest)
+}
+
 // Each row has the x and y of a piece's first handle, and then of its second.
 pub fn expect_handles(pieces: [Piece], expected: [[F64; 4]], tolerance: F64) {
   expect pieces.size == expected.size

@@ -3,7 +3,7 @@
 import hobby { Knot, Point }
 import math { pi }
 
-import ./helpers { Sketch, curve, expect_handles, knots_of }
+import ./helpers { Sketch, curve, expect_handles, is_repeat, knots_of }
 
 type Model { knots: List<Knot>, is_closed: Bool }
 
@@ -14,7 +14,7 @@ fn Model.count(self) -> Int {
 // Positions wrap around.
 fn Model.knot(self, at: Int) -> Knot { @knots[at.floor_mod(@knots.size)] }
 fn Model.chord(self, at: Int) -> Point { @knot(at + 1).point - @knot(at).point }
-fn Model.is_dot(self, at: Int) -> Bool { @chord(at).length() == 0.0 }
+fn Model.is_dot(self, at: Int) -> Bool { is_repeat(@knot(at).point, @knot(at + 1).point) }
 
 // These are the columns of a piece's two angles with its chord.
 fn Model.theta(self, at: Int) -> Int { 2 * at.floor_mod(@count()) }
@@ -118,6 +118,8 @@ fn Model.handles(self) -> List<[F64; 4]> {
   List.filled_by(@count(), at => {
     (theta, phi) = (angles[@theta(at)], angles[@phi(at)])
     (from, to, chord) = (@knot(at), @knot(at + 1), @chord(at))
+    if @is_dot(at) { return [from.point.x, from.point.y, to.point.x, to.point.y] }
+
     heading = chord.y.atan2(chord.x)
     out = velocity(theta, phi, from.tension) * chord.length()
     back = velocity(phi, theta, from.tension) * chord.length()
@@ -182,9 +184,10 @@ test "so is a curve whose next point or pin is nearly straight back, or nearly s
   expect_handles(curve(knots, is_closed), Model { knots, is_closed }.handles(), 1e-9)
 }
 
-// Three points in a row and one beside them make every kind of tie.
+// Three points in a row and one beside them make every kind of tie. The last point is a repeat of
+// the second without being equal to it.
 test "every path of four knots from a few points and joins matches the model" {
-  points = [Knot(0, 0), Knot(2, 0), Knot(3, 0), Knot(1, 2)]
+  points = [Knot(0, 0), Knot(2, 0), Knot(3, 0), Knot(1, 2), Knot(2.000000000001, 0)]
   choices = points + points.map(knot => knot.pinned(-1, 0)) + [Knot(2, 0).corner()]
   is_closed = each(false, true)
   for code in 0..choices.size.pow(4) {

@@ -1,5 +1,7 @@
 // Points that differ only by rounding are a repeat, and points that differ by more aren't.
 import hobby { Knot, Piece, Point, closed_curve, open_curve }
+import math { tau }
+import random
 
 import ./helpers { expect_handles, knots_at }
 
@@ -26,6 +28,23 @@ test "a loop that ends within rounding of its first point has a repeat there" {
     [[400.0, 355.2285, 355.2285, 400.0], [355.2285, 200.0, 400.0, 244.7715]],
     tolerance,
   )
+}
+
+test "a thousand circles that are sampled through a full turn and closed are all round" {
+  var rng = random.new(1)
+  for _ in 0..1000 {
+    center = Point { x: rng.float() - 0.5, y: rng.float() - 0.5 } * 1000.0
+    first_angle = tau * rng.float()
+    knots = List.filled_by(9, at => {
+      angle = first_angle + tau * F64(at) / 8.0
+      Knot { point: center + Point { x: angle.cos(), y: angle.sin() } * 100.0 }
+    })
+
+    for piece in closed_curve(knots) {
+      middle = (piece.start + (piece.start_handle + piece.end_handle) * 3.0 + piece.end) / 8.0
+      expect (middle - center).length().is_near(100.0, 1e-9)
+    }
+  }
 }
 
 test "0.3 and 0.1 + 0.2 are a repeat, and a pin on one steers only its own side" {
@@ -74,4 +93,14 @@ test "nor is a tiny step from the origin, however far away the other points are"
     [[-100.0, -66.6667, 0.0, -66.6667], [0.0, 55.2285, -44.7715, 100.0]],
     tolerance,
   )
+}
+
+// The limit here is exactly 1. Were it taken from the second point, it would be under both gaps.
+test "the limit is set by the largest coordinate, and a gap has to be less than it" {
+  (gap, is_repeat) = each((1.0, false), (F64(1).nextafter(0.0), true))
+  (sign, is_upright) = (each(-1.0, 1.0), each(false, true))
+  var points = [(sign * 1e12, 0.0), (sign * (1e12 - 0.75), gap)]
+  if each(false, true) { points.reverse() }
+  knots = knots_at(points.map(((x, y)) => if is_upright { (y, x) } else { (x, y) }))
+  expect (open_curve(knots) == [repeat_piece(knots[0], knots[1])]) == is_repeat
 }

@@ -1,7 +1,7 @@
 // Tries the rules in NOTES.md on generated paths, looking only at the pieces that come back.
 import hobby { Knot, Piece, Point }
 
-import ./helpers { Mark, Sketch, curve, expect_handles, is_near, knots_at, knots_of }
+import ./helpers { Mark, Sketch, curve, expect_handles, is_near, is_repeat, knots_at, knots_of }
 
 fn unit(vector: Point) -> Point {
   (vector / vector.max_abs_component()).normalize() else panic("a handle is on its endpoint")
@@ -9,7 +9,7 @@ fn unit(vector: Point) -> Point {
 
 fn leaving(piece: Piece) -> Point { unit(piece.start_handle - piece.start) }
 fn arriving(piece: Piece) -> Point { unit(piece.end - piece.end_handle) }
-fn is_dot(piece: Piece) -> Bool { piece.start == piece.end }
+fn is_dot(piece: Piece) -> Bool { is_repeat(piece.start, piece.end) }
 
 fn handles_of(pieces: [Piece]) -> List<[F64; 4]> {
   pieces.map(p => [p.start_handle.x, p.start_handle.y, p.end_handle.x, p.end_handle.y])
@@ -69,6 +69,58 @@ test "no tension makes a kink or loses a pin, at any size or place" (
 
   expect_no_kinks(knots, is_closed, 0.004)
   expect_pins_followed(knots, is_closed, 0.002)
+}
+
+// A step from a point, which is from about 1e-9 of its coordinates down to less than one float.
+type ShortStep { x: i8, y: i8, halvings: Halvings }
+
+type Halvings = Int where 36 <= it <= 56
+
+fn ShortStep.after(self, point: Point) -> Point {
+  point + Point { x: F64(@x), y: F64(@y) } * point.max_abs_component().ldexp(-@halvings)
+}
+
+test "however short a piece is, it's a repeat's or it makes no kink and loses no pin" (
+  sketch: Sketch,
+  steps: [ShortStep?; 14],
+  is_closed: Bool,
+) {
+  (scale, doublings) = (each(1.0, 0.1, 1e-290, 1e290), each(0, 60))
+  var knots = knots_of(sketch)
+  for at in 0..knots.size {
+    knots[at].point *= scale
+    knots[at].tension = knots[at].tension.ldexp(doublings)
+    if at > 0 and steps[at] is some(step) { knots[at].point = step.after(knots[at - 1].point) }
+  }
+
+  expect_no_kinks(knots, is_closed, 0.004)
+  expect_pins_followed(knots, is_closed, 0.002)
+  for at, piece in curve(knots, is_closed) {
+    expect piece.start == knots[at].point and piece.end == knots[(at + 1) % knots.size].point
+    expect (piece.start_handle == piece.start) == is_dot(piece)
+    expect (piece.end_handle == piece.end) == is_dot(piece)
+  }
+}
+
+test "the two sides of a repeat are separate curves, whether or not its points are equal" (
+  left: Sketch,
+  right: Sketch,
+  step: ShortStep,
+) {
+  before = knots_of(left)
+  var after = knots_of(right)
+  if before.size < 2 or after.size < 2 { return }
+  start = before[before.size - 1].point
+  end = step.after(start)
+  if not is_repeat(start, end) { return }
+  after[0].point = end
+
+  dot = Piece { start, start_handle: start, end_handle: end, end }
+  expect hobby.open_curve(before + after)
+    == hobby.open_curve(before) + [dot] + hobby.open_curve(after)
+
+  // Here the repeat is where the loop closes.
+  expect hobby.closed_curve(after + before) == hobby.open_curve(after + before) + [dot]
 }
 
 test "a path on whole coordinates that doubles straight back turns from x toward y" (
