@@ -31,8 +31,9 @@ fn main() {
 | `knot.corner()` | Lets each side take its own direction. |
 | `knot.with_tension(t)` | Tightens the stretch that follows. It's 1 unless you set it, and at least 0.75. |
 
-- A point that's given twice in a row is a *repeat*. It gets a piece that stays at that point, and acts as a corner. Pin the two copies differently for a corner whose directions you choose. A pin steers only its own copy's side, so a pin on the outer copy of a repeated end point does nothing.
-- A repeat takes exactly equal coordinates. Points that differ only by rounding steer the curve along the tiny step between them, so merge those first.
+- Two consecutive points are a *repeat* if they're equal, or if their x's and their y's each differ by less than 1e-12 times the largest of their four coordinates, ignoring signs. So 0.3 and 0.1 + 0.2 count as the same. Each pair is judged by itself, and on a closed path the last point and the first are a pair.
+- That limit can be wrong both ways. Far from the origin, points that were meant to differ can count as a repeat, as (1e13, 0) and (1e13, 5) do. Right beside the origin, points that differ only by rounding may not, as with (0, 0) and (0, 1e-15). The curve then steers along the tiny step between them, so merge those first.
+- A repeat acts as a corner. Both points stay as you gave them, and their piece goes from one to the other with each handle on its own endpoint. Pin the two copies differently for a corner whose directions you choose. A pin steers only its own copy's side, so a pin on the outer copy of a repeated end point does nothing.
 - Where a path doubles straight back, the curve could bulge to either side. It turns from the x axis toward the y axis, but only if the steps out and back are exactly opposite as floats. Otherwise rounding may choose: (0, 0), (3, 9), (1, 3) bulges to one side, and (0, 0), (0.3, 0.9), (0.1, 0.3) to the other. Pin the turning point to choose for yourself.
 - Both calls fail with a `Problem`: `bad_point`, `bad_direction` or `bad_tension`, with the knot's position, or `overflow` if the curve is too large for 64-bit floats.
 - Time and memory grow in step with the number of knots. A million take about 0.2 seconds.
@@ -46,14 +47,14 @@ For any input:
 - No call panics.
 
 For every curve that's returned:
-- Every point is an endpoint, unchanged and in order, with exactly one piece between consecutive points. A repeat's piece stays at its point.
+- Every point is an endpoint, unchanged and in order, with exactly one piece between consecutive points. A repeat's piece has each handle exactly on its own endpoint, whether or not its two points are equal.
 - Unless a point is a corner or a repeat, its two handles are placed along one line through it, one behind and one ahead. At a pin, that line follows the pin's vector once it's been scaled, which is covered below. Handles are then rounded to floats. That can turn a very short one, or put it on the point, and how short one can be is covered below too.
 - On an open path, moving, changing, adding or removing knots on one side of a pinned knot leaves the pieces on its other side the same, bit for bit. The pinned knot's own tension belongs to the side after it.
 
-A path of valid knots is *ordinary* if no coordinate, tension or part of a pin is over 1e20 in size, each pin is at least 1e-20 along x or y, and any two different points are at least 1e-20 apart along x or y. For an ordinary path, of any length:
+A path of valid knots is *ordinary* if no coordinate, tension or part of a pin is over 1e20 in size, each pin is at least 1e-20 along x or y, and any two points are either close enough to be a repeat or at least 1e-20 apart along x or y. For an ordinary path, of any length:
 - A pin's vector is scaled to length 1 without being turned, but for rounding.
 - The call succeeds, so there's no `overflow`.
-- Whatever the tension, no handle sits on its point, unless the piece's ends are closer together than 1e-12 of their largest coordinate. Each is at least a sixteenth of that limit from its point, and at least a sixteenth of the distance between the ends, divided by the tension. These distances are along x or y, whichever is more.
+- Whatever the tension, and however short the piece, no handle sits on its point, except in a repeat's piece. Each is at least a sixteenth of the limit for a repeat from its point, and at least a sixteenth of the distance between the ends, divided by the tension. These distances are along x or y, whichever is more.
 
 The last two assume that Stet's `sin`, `cos` and `atan2` are about as accurate as their documentation says, since the prover can't follow them. That assumption is only tested.
 
@@ -64,6 +65,6 @@ No NaN or infinity is returned. The handles are checked, and the call fails with
 - The curve is Hobby's, with the bending balanced at each free point and handles of the right length. It's compared with two of MetaPost's curves, with circles, and with a separate, dense version of the equations. The balance is also measured along long, uneven paths, and between two stretches from across the range of floats.
 - The two sides of a corner or a repeat are drawn as separate curves.
 - A pinned piece keeps its shape when it's turned, and no handle is over four times as long as the distance between its piece's ends.
-- After rounding, the directions on the two sides of a point match to about a quarter of a degree at any tension, and to 1e-11 in a sketch of everyday numbers. That leaves out a piece that's under 1e-12 of its coordinates.
+- After rounding, the directions on the two sides of a point match to about a quarter of a degree at any tension, and to 1e-11 in a sketch of everyday numbers. That includes the shortest pieces that aren't a repeat's. It can fail where all of a piece's coordinates are under about 1e-308, as the question in NOTES.md says.
 - Which side the curve takes where a path doubles back, or misses doing so by as little as 1e-14 radians.
 - On a path that isn't ordinary, there's no `overflow` while all coordinates are within 1e307 of zero, a pin is scaled correctly, and a huge or tiny path has the same shape as an ordinary one.

@@ -87,8 +87,9 @@ Problem is Shown {
   }
 }
 
-// Returns the curve from the first knot to the last. Piece i goes from knot i to knot i + 1. A
-// point that's repeated, or is the only one, gets a piece that stays at that point.
+// Returns the curve from the first knot to the last. Piece i goes from knot i to knot i + 1. Two
+// consecutive points that are equal, or closer than 1e-12 of their largest coordinate, are a
+// repeat. Their piece has each handle on its own endpoint, and so does the piece for a lone point.
 pub fn open_curve(knots: [Knot]) -> List<Piece> fails Problem {
   claim if succeeds {
     result.size == if knots.size < 2 { knots.size } else { knots.size - 1 }
@@ -202,6 +203,8 @@ pub spec fn joins_up(pieces: [Piece], knots: [Knot]) -> Bool {
 
 // Whether two consecutive points count as one point that's given twice.
 pub spec fn is_repeat(a: Point, b: Point) -> Bool {
+  opaque
+
   limit = 1e-12 * max(max(a.x.abs(), a.y.abs()), max(b.x.abs(), b.y.abs()))
   a == b or ((b.x - a.x).abs() < limit and (b.y - a.y).abs() < limit)
 }

@@ -81,14 +81,19 @@ test "a repeated point gets a piece of its own, and acts as a corner" {
   expect open_curve(before + after) == open_curve(before) + [dot_at(40, 90)] + open_curve(after)
 }
 
-test "points that are one float apart aren't a repeat" {
-  x = each(0.0, 1.0)
-  next = x.nextafter(2.0)
-  pieces = open_curve([Knot(x - 1.0, -1), Knot(x, 0), Knot(next, 0), Knot(x + 1.0, -1)])
+test "points that are one float apart are a repeat" {
+  next = F64(1).nextafter(2.0)
+  pieces = open_curve([Knot(0, -1), Knot(1, 0), Knot(next, 0), Knot(2, -1)])
+  expect pieces[..1] == open_curve([Knot(0, -1), Knot(1, 0)])
+  expect pieces[2..] == open_curve([Knot(next, 0), Knot(2, -1)])
+}
+
+test "at the origin, they aren't" {
+  pieces = open_curve([Knot(-1, -1), Knot(0, 0), Knot(5e-324, 0), Knot(1, -1)])
 
   // So short a stretch is stiff, so the curve is level there, where a corner would give two lines.
-  expect pieces[0].end_handle.y.is_near(0.0, 1e-14) and pieces[0].end_handle.x < x - 0.5
-  expect pieces[2].start_handle.y.is_near(0.0, 1e-14) and pieces[2].start_handle.x > x + 0.5
+  expect pieces[0].end_handle.y.is_near(0.0, 1e-14) and pieces[0].end_handle.x < -0.5
+  expect pieces[2].start_handle.y.is_near(0.0, 1e-14) and pieces[2].start_handle.x > 0.5
 }
 
 test "a pin at either end or at both bends a single piece" {

@@ -95,7 +95,7 @@ proof fn same_piece(
 proof fn same_run(a: [Knot], b: [Knot]) {
   require a.size >= 2, are_alike(a, b)
   require every at in 1..a.size - 1 { a[at].join is :smooth }
-  require a.size == 2 or every at in 1..a.size { a[at - 1].point != a[at].point }
+  require a.size == 2 or every at in 1..a.size { not is_repeat(a[at - 1].point, a[at].point) }
 
   claim identical(run_pieces(a), run_pieces(b))
 }

@@ -5,10 +5,10 @@ part locality
 
 import ../hobby {
   Knot, Piece, flows_through, follows_pins, has_clear_handles, has_no_stray_kink, is_ordinary,
-  joins_up,
+  is_repeat, joins_up,
 }
 import ./balance
-import ./plane { Direction, Point, direction_of }
+import ./plane { Direction, Point, coincide, direction_of }
 import ./ring { following, preceding }
 import ./rounding { trig_is_accurate }
 import ./stretch { Stretch }
@@ -65,7 +65,7 @@ fn first_break(knots: [Knot]) -> Size? {
     some(at) => at < knots.size
       and is_break(knots[preceding(at, knots.size)], knots[at], knots[following(at, knots.size)])
     none => every at, knot in knots {
-      knot.join is :smooth and knot.point != knots[following(at, knots.size)].point
+      knot.join is :smooth and not is_repeat(knot.point, knots[following(at, knots.size)].point)
     }
   }
 
@@ -78,22 +78,25 @@ fn first_break(knots: [Knot]) -> Size? {
   none
 }
 
-// Both knots of a repeat are breaks, so a stretch of no length is always a run by itself.
+// Both knots of a repeat are breaks, so the stretch between them is always a run by itself.
 fn is_break(before: Knot, knot: Knot, after: Knot) -> Bool {
-  knot.join is not :smooth or knot.point == before.point or knot.point == after.point
+  knot.join is not :smooth
+    or coincide(before.point, knot.point)
+    or coincide(knot.point, after.point)
 }
 
 fn run_pieces(run: [Knot]) -> List<Piece> {
   require run.size >= 2
   proved require every at in 1..run.size - 1 { run[at].join is :smooth }
-  proved require run.size == 2 or every at in 1..run.size { run[at - 1].point != run[at].point }
+  proved require run.size == 2
+    or every at in 1..run.size { not is_repeat(run[at - 1].point, run[at].point) }
 
   claim result.size == run.size - 1 and joins_up(result, run)
   claim has_no_stray_kink(result, run)
   claim every at, piece in result { piece.follows(run[at], run[at + 1]) }
   claim if trig_is_accurate() and is_ordinary(run) { has_clear_handles(result, run) }
 
-  if run is [from, to] and from.point == to.point { return [dot(from.point, to.point)] }
+  if run is [from, to] and coincide(from.point, to.point) { return [dot(from.point, to.point)] }
   stretches = List.filled_by(run.size - 1, at => Stretch(run[at], run[at + 1]))
   directions = balance.run_directions(stretches, pin_of(run[0]), pin_of(run[run.size - 1]))
   List.filled_by(stretches.size, at => stretches[at].piece(directions[at], directions[at + 1]))
@@ -103,7 +106,9 @@ fn run_pieces(run: [Knot]) -> List<Piece> {
 fn ring_pieces(knots: [Knot]) -> List<Piece> {
   require knots.size >= 1
   proved require every knot in knots { knot.join is :smooth }
-  proved require every at, knot in knots { knot.point != knots[following(at, knots.size)].point }
+  proved require every at, knot in knots {
+    not is_repeat(knot.point, knots[following(at, knots.size)].point)
+  }
 
   claim result.size == knots.size and joins_up(result, knots)
   claim has_no_stray_kink(result, knots) and follows_pins(result, knots)
@@ -126,7 +131,7 @@ fn pin_of(knot: Knot) -> Direction? {
   if knot.join is :pinned(vector) { direction_of(vector) } else { none }
 }
 
-// A piece that stays at one point. It takes both ends, since one may be 0.0 and the other -0.0.
+// A repeat's piece. Its two ends may differ by rounding, and each is kept as it was given.
 fn dot(start: Point, end: Point) -> Piece {
   Piece { start, start_handle: start, end_handle: end, end }
 }

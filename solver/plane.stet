@@ -2,12 +2,34 @@
 import math { pi }
 import vectors { Vec2 }
 
+import ../hobby { is_repeat }
 import ./rounding { is_moderate, is_unit, trig_is_accurate }
 
 pub type Point = Vec2<F64>
 
 // A vector of length 1.
 pub type Direction = Vec2<F64>
+
+// Returns the distance, along x or y, below which two points are taken to differ only by rounding.
+pub fn resolution(a: Point, b: Point) -> F64 {
+  claim if a.is_finite() and b.is_finite() {
+    identical(result, 1e-12 * max(a.max_abs_component(), b.max_abs_component()))
+  }
+
+  1e-12 * larger(larger(a.x.abs(), a.y.abs()), larger(b.x.abs(), b.y.abs()))
+}
+
+pub fn coincide(a: Point, b: Point) -> Bool {
+  claim result == is_repeat(a, b)
+
+  limit = resolution(a, b)
+  ((b.x - a.x).abs() < limit and (b.y - a.y).abs() < limit) or a == b
+}
+
+// This is one instruction, where `max` takes several to deal with NaNs. It runs for every knot.
+fn larger(a: F64, b: F64) -> F64 {
+  if a > b { a } else { b }
+}
 
 // Returns the direction of a finite vector that isn't zero, however long or short it is.
 pub fn direction_of(vector: Vec2<F64>) -> Direction {

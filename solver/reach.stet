@@ -41,16 +41,22 @@ spec fn Stretch.is_clear_length(self, distance: F64) -> Bool {
   1e-43 <= distance <= 4.0 * @length and distance >= 0.095 * @span()
 }
 
+proof fn chord_has_room(stretch: Stretch) {
+  require stretch.is_ordinary()
+
+  claim resolution(stretch.start, stretch.end) <= (stretch.end - stretch.start).max_abs_component()
+}
+
 // Hobby's length keeps up with a span that the tension sets, and the shortest length with any
 // other.
-proof fn covers_span(velocity: F64, length: F64, tension: F64, distance: F64, largest: F64) {
-  require 0.75 <= tension <= 1e20, 1e-21 <= length <= 1e21, 0.0 <= largest <= 1e20
-  require 0.0 <= distance <= 3e20, length >= 0.99 * distance
+proof fn covers_span(velocity: F64, length: F64, tension: F64, distance: F64, limit: F64) {
+  require 0.75 <= tension <= 1e20, 1e-21 <= length <= 1e21
+  require 0.0 <= limit <= distance <= 3e20, length >= 0.99 * distance
   require 0.1 * length / tension <= velocity <= 4.0 * length
 
-  spec chosen = max(velocity, 0.1 * min(length, 1e-12 * largest))
+  spec chosen = max(velocity, 0.1 * limit)
   claim 1e-43 <= chosen <= 4.0 * length
-  claim chosen >= 0.095 * max(distance / tension, min(distance, 1e-12 * largest))
+  claim chosen >= 0.095 * max(distance / tension, limit)
 }
 
 proof fn moves_off(stretch: Stretch, direction: Direction, distance: F64) {
@@ -64,28 +70,52 @@ proof fn moves_off(stretch: Stretch, direction: Direction, distance: F64) {
   claim stands_off(stretch.end, end_handle, stretch.span())
 
   prove 1e-43 <= distance <= 5e21
-  prove 0.0 <= stretch.span() <= 1e21
+  span_is_bounded(stretch.start, stretch.end, stretch.tension)
   moves_from(stretch.start, direction, distance, stretch.span())
   moves_from(stretch.end, direction, distance, stretch.span())
+}
+
+spec fn outweighs_rounding(span: F64, point: Point) -> Bool {
+  span + 1e-50 >= 1e-13 * point.x.abs() and span + 1e-50 >= 1e-13 * point.y.abs()
+}
+
+proof fn span_is_bounded(start: Point, end: Point, tension: F64) {
+  require start.x.abs() <= 1e20, start.y.abs() <= 1e20, end.x.abs() <= 1e20, end.y.abs() <= 1e20
+  require 0.75 <= tension <= 1e20
+
+  spec span = span_of(start, end, tension)
+  claim 0.0 <= span <= 1e21 and outweighs_rounding(span, start) and outweighs_rounding(span, end)
+
+  largest = max(start.max_abs_component(), end.max_abs_component())
+  prove 0.0 <= largest <= 1e20
+  prove 0.0 <= span <= 1e21
+  outweighs_less(span, largest, start)
+  outweighs_less(span, largest, end)
+}
+
+proof fn outweighs_less(span: F64, largest: F64, point: Point) {
+  require 0.0 <= largest <= 1e20, 0.0 <= span <= 1e21, span >= 1e-12 * largest
+  require point.x.abs() <= largest, point.y.abs() <= largest
+
+  claim outweighs_rounding(span, point)
 }
 
 proof fn moves_from(point: Point, direction: Direction, distance: F64, span: F64) {
   require point.x.abs() <= 1e20, point.y.abs() <= 1e20, is_unit(direction, 1e-12)
   require 1e-43 <= distance <= 5e21, 0.0 <= span <= 1e21, distance >= 0.095 * span
+  require outweighs_rounding(span, point)
 
   claim stands_off(point, point + direction * distance, span)
   claim stands_off(point, point - direction * distance, span)
 
-  if span >= 1e-12 * point.max_abs_component() {
-    prove span + 1e-50 >= 1e-13 * point.x.abs() and span + 1e-50 >= 1e-13 * point.y.abs()
-    prove direction.x.abs() >= 0.7 or direction.y.abs() >= 0.7
-    prove (point + direction * distance - point).is_finite()
-    prove (point - direction * distance - point).is_finite()
-    if direction.x.abs() >= 0.7 {
-      moves_along_axis(point.x, direction.x, distance, span)
-    } else {
-      moves_along_axis(point.y, direction.y, distance, span)
-    }
+  prove direction.x.abs() >= 0.7 or direction.y.abs() >= 0.7
+  prove (point + direction * distance - point).is_finite()
+  prove (point - direction * distance - point).is_finite()
+
+  if direction.x.abs() >= 0.7 {
+    moves_along_axis(point.x, direction.x, distance, span)
+  } else {
+    moves_along_axis(point.y, direction.y, distance, span)
   }
 }
 

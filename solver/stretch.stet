@@ -2,8 +2,8 @@
 
 part reach
 
-import ../hobby { Knot, Piece, are_apart, span_of, stands_off }
-import ./plane { Direction, Point, direction_of, length_of }
+import ../hobby { Knot, Piece, are_apart, is_repeat, span_of, stands_off }
+import ./plane { Direction, Point, direction_of, length_of, resolution }
 import ./rounding { is_unit }
 
 // How far a handle may be from its endpoint, in chord lengths. Hobby's formula has no bound when
@@ -14,9 +14,12 @@ const max_reach = 4.0
 pub data Stretch { start: Point, end: Point, chord: Direction, length: F64, tension: F64 }
   where not (length < 0.0)
 
-// The two knots have to be at different points.
+// The two knots mustn't be a repeat.
 pub fn Stretch.new(from: Knot, to: Knot) -> Stretch {
-  claim if from.is_ordinary() and to.is_ordinary() and are_apart(from.point, to.point) {
+  claim if from.is_ordinary()
+      and to.is_ordinary()
+      and are_apart(from.point, to.point)
+      and not is_repeat(from.point, to.point) {
     result.is_ordinary()
   }
 
@@ -67,17 +70,24 @@ fn Angle.one_plus_cos(self) -> F64 {
   (@sin * @sin + (1.0 + @cos) * (1.0 + @cos)) / 2.0
 }
 
-// However high the tension, a handle stays some hundreds of floats from its point if the chord has
-// room for that. Any closer, and rounding would turn it or put it on the point, which makes a kink.
+// However high the tension, a handle stays some hundreds of floats from its point. Any closer, and
+// rounding would turn it or put it on the point, which makes a kink. The chord has room for that,
+// since it isn't a repeat's.
 fn Stretch.handle_length(self, near: Angle, far: Angle) -> F64 {
   claim not (result < 0.0)
   claim if @is_ordinary() and near.is_unit() and far.is_unit() { @is_clear_length(result) }
 
-  largest = max(@start.max_abs_component(), @end.max_abs_component())
-  shortest = 0.1 * min(@length, 1e-12 * largest)
+  shortest = 0.1 * resolution(@start, @end)
   velocity = @velocity(near, far)
   proof if @is_ordinary() and near.is_unit() and far.is_unit() {
-    covers_span(velocity, @length, @tension, (@end - @start).max_abs_component(), largest)
+    chord_has_room(self)
+    covers_span(
+      velocity,
+      @length,
+      @tension,
+      (@end - @start).max_abs_component(),
+      resolution(@start, @end),
+    )
   }
 
   max(velocity, shortest)
@@ -102,7 +112,7 @@ fn Stretch.velocity(self, near: Angle, far: Angle) -> F64 {
   min(numerator / denominator, max_reach) * @length
 }
 
-// What's known of a stretch between two ordinary knots that are apart.
+// What's known of a stretch between two ordinary knots that are apart, and aren't a repeat.
 pub spec fn Stretch.is_ordinary(self) -> Bool {
   @start.x.abs() <= 1e20
     and @start.y.abs() <= 1e20
@@ -111,5 +121,6 @@ pub spec fn Stretch.is_ordinary(self) -> Bool {
     and is_unit(@chord, 1e-14)
     and 1e-21 <= @length <= 1e21
     and @length >= 0.99 * (@end - @start).max_abs_component()
+    and not is_repeat(@start, @end)
     and 0.75 <= @tension <= 1e20
 }
