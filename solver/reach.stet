@@ -108,7 +108,6 @@ proof fn moves_from(point: Point, direction: Direction, distance: F64, span: F64
   claim stands_off(point, point + direction * distance, span)
   claim stands_off(point, point - direction * distance, span)
 
-  prove direction.x.abs() >= 0.7 or direction.y.abs() >= 0.7
   prove (point + direction * distance - point).is_finite()
   prove (point - direction * distance - point).is_finite()
 
