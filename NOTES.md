@@ -1,7 +1,7 @@
 # Notes
 
 ## Open questions about the spec
-- **Should the rule that directions match outrank keeping the old answers, right at the bottom of the range of floats?** The ticket on repeats asks for both, and they clash for a piece whose coordinates are all under about 1e-308. Floats there are 5e-324 apart, so if it's also very short or very tight, rounding can turn its handles or put them on its points: (-5e-324, 0), (0, 0), (0, 5e-324) has a right angle, yet no repeat. The old answers were kept, so rules 2 and 3 can fail there. Keeping each handle at least 2e-321 from its point would mend it, but would change those answers, and make some handles over four times as long as their piece.
+None.
 
 ## Rules that must always hold
 1. The curve goes through my points: each is an endpoint, unchanged and in order, with exactly one piece between consecutive points, even where they count as a repeat.
@@ -9,7 +9,11 @@
 3. Where I pin a direction, each piece at that knot goes that way, unless it's a repeat's.
 4. On an open path, an edit on one side of a pinned direction changes nothing on the other side.
 5. The curve is Hobby's: the bending is balanced on either side of each point that I left free.
-6. I never get a NaN or an infinity to draw. An invalid knot is refused with the reason, and so is a curve in which a handle or a distance is too large for a float. Nothing else is.
+6. I never get a NaN or an infinity. Drawing refuses an invalid knot with the reason, and a curve in which a handle or a distance is too large for a float, and nothing else. Measuring refuses only what README.md lists.
+7. A part lies on the curve that it came from, and has no kink that the curve didn't have, however near a knot I cut.
+8. On an open path, edits after a pin change no distance, spot or part short of that pin, bit for bit.
+
+Rules 2, 3 and 7 stop at a piece whose coordinates are all under about 1e-308, and so does the accuracy of its length and spots. Floats there are 5e-324 apart, so if it's also very short or very tight, rounding can turn its handles or put them on its points: (-5e-324, 0), (0, 0), (0, 5e-324) has a right angle, yet no repeat.
 
 ## Other rules
 - No knots give no pieces. An open path of one point gives one piece that stays there.
@@ -26,3 +30,16 @@
 - No tension brings a handle closer to its endpoint than 1e-13 of the largest coordinate of the piece's ends.
 - Consecutive points that are further apart than the largest float are refused with `overflow`, even if the handles would fit.
 - If several knots are invalid, the first is reported. Within a knot, a bad point comes before a bad direction, and that before a bad tension.
+
+### Measuring
+- Lengths and points are right to 1e-9 of the curve's length, or to the limit for a repeat if that's more.
+- Pieces join up if each starts exactly where the one before it ends. On a closed curve, the first follows the last.
+- A piece is a repeat's if its ends are a repeat and each handle is on its own endpoint. So a loop that's cut out of one piece has its full length.
+- Any other piece adds to the distance, by one float if it's too short to add more, so that its knots have distances of their own.
+- Only the pieces are measured, so an open path of one point has two knots' distances, both 0, like a point that's given twice.
+- A spot that's very near an end of its piece is put on that end, so that no cut leaves a sliver too short to hold a direction. Very near is within 1e-10 of the distance of the piece's far end, or a third of the limit for a repeat if that's more. The spot keeps its own direction.
+- So a spot just short of a repeat is on the copy where the curve arrives. If the copies differ, a part from there starts with the repeat's piece, since it has to start on that spot. A part that ends just past a repeat ends on the copy where it arrives.
+- A cut never brings the handle at a knot closer to it than a third of "very near". At the cut itself, a handle that's closer than a twentieth of the limit for a repeat is put on its endpoint, so a part that short is a repeat's piece or a straight line.
+- Between nodes, a closed curve starts and ends at its first knot. With no node, I get the part from 0 to the length.
+- Each knot is in a node or not as floats say. Between knots, a curve that passes a node's edge by less than about 1e-15 of its coordinates, and comes back, has only touched it.
+- Nothing is left between two nodes that touch, or whose edges are within 1e-14 of the coordinates or the distance there.

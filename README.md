@@ -65,6 +65,6 @@ No NaN or infinity is returned. The handles are checked, and the call fails with
 - The curve is Hobby's, with the bending balanced at each free point and handles of the right length. It's compared with two of MetaPost's curves, with circles, and with a separate, dense version of the equations. The balance is also measured along long, uneven paths, and between two stretches from across the range of floats.
 - The two sides of a corner or a repeat are drawn as separate curves.
 - A pinned piece keeps its shape when it's turned, and no handle is over four times as long as the distance between its piece's ends.
-- After rounding, the directions on the two sides of a point match to about a quarter of a degree at any tension, and to 1e-11 in a sketch of everyday numbers. That includes the shortest pieces that aren't a repeat's. It can fail where all of a piece's coordinates are under about 1e-308, as the question in NOTES.md says.
+- After rounding, the directions on the two sides of a point match to about a quarter of a degree at any tension, and to 1e-11 in a sketch of everyday numbers. That includes the shortest pieces that aren't a repeat's. It can fail where all of a piece's coordinates are under about 1e-308, as NOTES.md says.
 - Which side the curve takes where a path doubles back, or misses doing so by as little as 1e-14 radians.
 - On a path that isn't ordinary, there's no `overflow` while all coordinates are within 1e307 of zero, a pin is scaled correctly, and a huge or tiny path has the same shape as an ordinary one.
