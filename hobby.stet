@@ -1,7 +1,9 @@
-// Draws a smooth curve through given points by Hobby's method, as cubic Bézier pieces.
+// Draws a smooth curve through given points by Hobby's method, as cubic Bézier pieces. It also
+// measures a curve, finds spots along it and cuts parts out of it.
 
 pub module
 
+import ./measure/curve
 import ./solver/path
 import ./solver/plane
 import ./solver/rounding { trig_is_accurate }
@@ -155,6 +157,37 @@ fn check_handles(pieces: [Piece]) fails Problem {
   for piece in pieces {
     if not (piece.start_handle.is_finite() and piece.end_handle.is_finite()) { fail :overflow }
   }
+}
+
+// A curve that's ready for questions about distances along it, which count from its start.
+pub type MeasuredCurve = curve.MeasuredCurve
+
+// Why a curve can't be measured, or a question about it can't be answered. The number is a piece's
+// position in the list, counting from 0.
+pub type MeasureProblem =
+  | bad_piece(Size)
+  // This piece doesn't start exactly where the one before it ends.
+  | gap(Size)
+  | too_long
+
+MeasureProblem is Shown {
+  fn text(self) -> Text {
+    match self {
+      :bad_piece(at) => "piece {at} needs finite coordinates"
+      :gap(at) => "piece {at} doesn't start where the one before it ends"
+      :too_long => "the curve's length is too large for a 64-bit float"
+    }
+  }
+}
+
+// Measures the pieces of an open curve or of a part. It stays open even if it ends where it starts.
+pub fn measure_open(take pieces: List<Piece>) -> MeasuredCurve fails MeasureProblem {
+  curve.measure(pieces, false)
+}
+
+// Measures the pieces of a closed curve, on which distances wrap round.
+pub fn measure_closed(take pieces: List<Piece>) -> MeasuredCurve fails MeasureProblem {
+  curve.measure(pieces, true)
 }
 
 // The claims above are written in terms of these definitions, which are never compiled.

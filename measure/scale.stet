@@ -1,0 +1,15 @@
+// Brings huge and tiny differences to where they can be squared. The scales are powers of two, so
+// they cost no precision.
+import ../solver/plane { Point }
+
+const large_scale = F64(1).ldexp(700)
+
+// Returns the scale for differences of up to this size, which is infinite if one has overflowed.
+pub fn scale_for(largest: F64) -> F64 {
+  if largest > 1e100 { 1.0 / large_scale } else if largest < 1e-100 { large_scale } else { 1.0 }
+}
+
+// Returns `(to - from) * scale`, in whichever order doesn't overflow.
+pub fn scaled_step(from: Point, to: Point, scale: F64) -> Point {
+  if scale < 1.0 { to * scale - from * scale } else { (to - from) * scale }
+}

@@ -1,0 +1,86 @@
+// The ticket's curves, and a slow way to follow a curve that shares nothing with the package's.
+import hobby { Knot, MeasuredCurve, Piece, Point }
+
+import ./helpers { curve, knots_at }
+
+pub fn point(x: F64, y: F64) -> Point { Point { x, y } }
+
+pub fn piece_of(points: [(F64, F64); 4]) -> Piece {
+  [start, start_handle, end_handle, end] = points.map(((x, y)) => point(x, y)) else panic("four")
+  Piece { start, start_handle, end_handle, end }
+}
+
+pub fn measured(pieces: [Piece], is_closed: Bool = false) -> MeasuredCurve {
+  if is_closed { hobby.measure_closed(pieces) } else { hobby.measure_open(pieces) }
+}
+
+pub fn bent_line() -> List<Piece> {
+  hobby.open_curve([Knot(0, 0), Knot(30, 40).corner(), Knot(30, 100)])
+}
+
+pub fn spiral() -> List<Piece> {
+  curve(knots_at([(0.0, 0.0), (60.0, 40.0), (40.0, 90.0), (10.0, 70.0), (30.0, 50.0)]), false)
+}
+
+pub fn ring() -> List<Piece> {
+  hobby.closed_curve([Knot(100, 0), Knot(0, 100), Knot(-100, 0), Knot(0, -100)])
+}
+
+pub fn two_repeats() -> List<Piece> {
+  hobby.open_curve([Knot(0, 0), Knot(100, 0), Knot(100, 0), Knot(100, 50), Knot(100, 50)])
+}
+
+pub fn doubling_back() -> List<Piece> {
+  hobby.open_curve([Knot(0, 0).pinned(-1, 0), Knot(100, 0).pinned(-1, 0)])
+}
+
+pub fn teardrop() -> List<Piece> {
+  hobby.open_curve([Knot(0, 0).pinned(1, 1), Knot(0, 80), Knot(0, 0).pinned(1, -1)])
+}
+
+// A generated piece on a small grid, where cusps and handles on their endpoints are common.
+pub type GridPiece = [(Cell, Cell); 4]
+
+pub type Cell = Int where -3 <= it <= 3
+
+pub fn piece_on(grid: GridPiece) -> Piece {
+  [a, b, c, d] = grid.map(((x, y)) => (F64(x), F64(y))) else panic("four")
+  piece_of([a, b, c, d])
+}
+
+pub fn moved(piece: Piece, change: fn(Point) -> Point) -> Piece {
+  Piece {
+    start: change(piece.start),
+    start_handle: change(piece.start_handle),
+    end_handle: change(piece.end_handle),
+    end: change(piece.end),
+  }
+}
+
+fn halves(piece: Piece) -> (Piece, Piece) {
+  a = (piece.start + piece.start_handle) / 2.0
+  b = (piece.start_handle + piece.end_handle) / 2.0
+  c = (piece.end_handle + piece.end) / 2.0
+  (ab, bc) = ((a + b) / 2.0, (b + c) / 2.0)
+  middle = (ab + bc) / 2.0
+  (
+    Piece { start: piece.start, start_handle: a, end_handle: ab, end: middle },
+    Piece { start: middle, start_handle: bc, end_handle: c, end: piece.end },
+  )
+}
+
+// A piece is longer than its chord and shorter than its control polygon, and the mean of the two
+// closes in on it quickly as it's halved (Gravesen's method). That takes a few halvings even if
+// it's nearly straight, since its control points may be far from evenly spaced.
+pub fn traced_length(piece: Piece, halvings: Int = 0) -> F64 {
+  chord = (piece.end - piece.start).length()
+  polygon = (piece.start_handle - piece.start).length()
+    + (piece.end_handle - piece.start_handle).length()
+    + (piece.end - piece.end_handle).length()
+
+  if halvings >= 9 and polygon - chord <= 1e-7 * chord + 1e-14 { return (chord + polygon) / 2.0 }
+
+  // Moved to the origin, a short piece isn't lost in the rounding of its coordinates.
+  (left, right) = halves(moved(piece, p => p - piece.start))
+  traced_length(left, halvings + 1) + traced_length(right, halvings + 1)
+}
