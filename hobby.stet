@@ -162,6 +162,10 @@ fn check_handles(pieces: [Piece]) fails Problem {
 // A curve that's ready for questions about distances along it, which count from its start.
 pub type MeasuredCurve = curve.MeasuredCurve
 
+// A point on a curve, and the direction there as a vector of length 1. Only a curve of length 0 has
+// no direction.
+pub data Spot { point: Point, direction: Point? }
+
 // Why a curve can't be measured, or a question about it can't be answered. The number is a piece's
 // position in the list, counting from 0.
 pub type MeasureProblem =
@@ -169,6 +173,8 @@ pub type MeasureProblem =
   // This piece doesn't start exactly where the one before it ends.
   | gap(Size)
   | too_long
+  | not_finite
+  | no_knots
 
 MeasureProblem is Shown {
   fn text(self) -> Text {
@@ -176,6 +182,8 @@ MeasureProblem is Shown {
       :bad_piece(at) => "piece {at} needs finite coordinates"
       :gap(at) => "piece {at} doesn't start where the one before it ends"
       :too_long => "the curve's length is too large for a 64-bit float"
+      :not_finite => "a distance has to be finite"
+      :no_knots => "a curve with no knots has no spots or parts"
     }
   }
 }

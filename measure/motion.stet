@@ -1,6 +1,6 @@
 // How a point moves along a piece as `t` goes from 0 to 1. A length is the integral of its speed.
 import ../hobby { Piece }
-import ../solver/plane { Point }
+import ../solver/plane { Direction, Point, direction_of }
 import ./scale { scale_for, scaled_step }
 
 // The steps from each control point of a piece to the next, multiplied by `scale`.
@@ -48,11 +48,50 @@ pub fn Motion.length_to(self, t: F64) -> F64 {
   length / @scale
 }
 
+// Returns the `t` that's this far along, or 1 if the piece is no longer than that.
+pub fn Motion.t_at(self, length: F64) -> F64 {
+  var tick: Tick = 0, remaining = length * @scale
+  while tick < ticks {
+    decreases ticks - tick
+
+    next = @panel_end(tick)
+    whole = @panel_length(t_of(tick), t_of(next))
+    if remaining < whole { return @t_in_panel(t_of(tick), t_of(next), remaining, whole) }
+    remaining -= whole
+    tick = next
+  }
+
+  1.0
+}
+
+// Returns none only if the piece never moves.
+pub fn Motion.direction_at(self, t: F64) -> Direction? {
+  if 0.0 < t < 1.0 {
+    // Where the piece stops, its velocity is all rounding, so this looks a little further on.
+    for ahead in [0.0, 1e-8, 1e-6, 1e-4, 1e-2] {
+      if @is_moving(t + ahead) { return direction_of(@velocity(t + ahead)) }
+    }
+  }
+
+  // If a handle is on its endpoint, the next control point gives the direction.
+  for step in if t < 1.0 { [@first, @middle, @last] } else { [@last, @middle, @first] } {
+    if step != Point.zero() { return direction_of(step) }
+  }
+
+  none
+}
+
 fn t_of(tick: Tick) -> F64 { F64(tick) / F64(ticks) }
 
 fn Motion.velocity(self, t: F64) -> Point {
   s = 1.0 - t
   @first * (3.0 * s * s) + @middle * (6.0 * s * t) + @last * (3.0 * t * t)
+}
+
+// Whether the velocity stands well clear of the rounding in its three terms.
+fn Motion.is_moving(self, t: F64) -> Bool {
+  terms = Motion { ..self, first: @first.abs(), middle: @middle.abs(), last: @last.abs() }
+  @velocity(t).max_abs_component() > 1e-9 * terms.velocity(t).max_abs_component()
 }
 
 // Read as a complex number, the velocity is a quadratic in `t`, and the speed is smooth except at
@@ -83,4 +122,19 @@ fn Motion.panel_length(self, from: F64, to: F64) -> F64 {
   }
 
   sum * radius
+}
+
+// Newton's method, which falls back on halving if a step would leave the range that has the answer.
+// `whole` is the panel's length, and `length` is less.
+fn Motion.t_in_panel(self, from: F64, to: F64, length: F64, whole: F64) -> F64 {
+  var low = from, high = to, t = from + (to - from) * (length / whole)
+  for _ in 0..64 {
+    miss = @panel_length(from, t) - length
+    next = t - miss / @velocity(t).length()
+    if next.is_near(t, 1e-10) { return next.clamp(from, to) }
+    if miss < 0.0 { low = t } else { high = t }
+    t = if low < next < high { next } else { (low + high) / 2.0 }
+  }
+
+  t
 }

@@ -84,3 +84,29 @@ pub fn traced_length(piece: Piece, halvings: Int = 0) -> F64 {
   (left, right) = halves(moved(piece, p => p - piece.start))
   traced_length(left, halvings + 1) + traced_length(right, halvings + 1)
 }
+
+fn traced_point_in(piece: Piece, distance: F64) -> Point {
+  var rest = piece, remaining = distance
+  for halvings in 1..=42 {
+    (left, right) = halves(rest)
+    length = traced_length(left, halvings)
+    rest = if remaining < length { left } else { right }
+    if remaining >= length { remaining -= length }
+  }
+
+  rest.start
+}
+
+pub fn traced_point(pieces: [Piece], distance: F64) -> Point {
+  var remaining = distance
+  for piece in pieces {
+    length = traced_length(piece)
+    if remaining < length { return traced_point_in(piece, remaining) }
+    remaining -= length
+  }
+
+  pieces[pieces.size - 1].end
+}
+
+// A generated share of a length, from 0 to 1.
+pub fn share_of(pick: u8) -> F64 { F64(Int(pick) * 101 % 256) / 255.0 }
