@@ -174,6 +174,8 @@ pub type MeasureProblem =
   | gap(Size)
   | too_long
   | not_finite
+  // A part's second distance is below its first.
+  | backward
   | no_knots
 
 MeasureProblem is Shown {
@@ -183,6 +185,7 @@ MeasureProblem is Shown {
       :gap(at) => "piece {at} doesn't start where the one before it ends"
       :too_long => "the curve's length is too large for a 64-bit float"
       :not_finite => "a distance has to be finite"
+      :backward => "a part's second distance can't be below its first"
       :no_knots => "a curve with no knots has no spots or parts"
     }
   }

@@ -1,7 +1,7 @@
 // The geometry of one cubic Bézier piece. Its parameter `t` goes from 0 at the start to 1 at the
 // end.
 import ../hobby { Piece }
-import ../solver/plane { Point, coincide }
+import ../solver/plane { Point, coincide, resolution }
 
 // The ends alone don't say, since a part of one piece can be a loop.
 pub fn is_dot(piece: Piece) -> Bool {
@@ -15,6 +15,43 @@ pub fn controls_of(piece: Piece) -> [Point; 4] {
 }
 
 pub fn point_at(piece: Piece, t: F64) -> Point { blossom(piece, t, t, t) }
+
+pub fn dot_at(point: Point) -> Piece {
+  Piece { start: point, start_handle: point, end_handle: point, end: point }
+}
+
+// Returns the piece from one `t` to another. At an end that isn't cut, the handle stays on its
+// line, and isn't brought closer than `shortest`, where rounding would turn it and make a kink.
+pub fn cut(piece: Piece, from: F64, to: F64, shortest: F64) -> Piece {
+  if from == 0.0 and to == 1.0 { return piece }
+
+  (start, end) = (point_at(piece, from), point_at(piece, to))
+  noise = resolution(piece.start, piece.end) / 20.0
+  start_handle = if from == 0.0 {
+    shortened(start, piece.start_handle, to, shortest)
+  } else {
+    settled(start, blossom(piece, from, from, to), noise)
+  }
+
+  end_handle = if to == 1.0 {
+    shortened(end, piece.end_handle, 1.0 - from, shortest)
+  } else {
+    settled(end, blossom(piece, from, to, to), noise)
+  }
+
+  Piece { start, start_handle, end_handle, end }
+}
+
+fn shortened(point: Point, handle: Point, share: F64, shortest: F64) -> Point {
+  reach = (handle - point).max_abs_component()
+  mix(point, handle, if share * reach < shortest { shortest / reach } else { share })
+}
+
+// At a cusp, or in a very short part, a handle can be so near that rounding decides where it
+// points.
+fn settled(point: Point, handle: Point, noise: F64) -> Point {
+  if (handle - point).max_abs_component() < noise { point } else { handle }
+}
 
 // De Casteljau's construction, with a separate parameter for each of its three rounds.
 fn blossom(piece: Piece, t: F64, u: F64, v: F64) -> Point {

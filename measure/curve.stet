@@ -1,7 +1,7 @@
 // A curve whose knots' distances are known.
 import ../hobby { MeasureProblem, Piece, Spot }
 import ../solver/plane { resolution }
-import ./bezier { controls_of, is_dot, point_at }
+import ./bezier { controls_of, cut, dot_at, is_dot, point_at }
 import ./motion { Motion }
 
 // `distances` has the distance at which each piece starts, and then the length. Only a repeat's
@@ -36,8 +36,39 @@ pub fn MeasuredCurve.spot(self, distance: F64) -> Spot fails MeasureProblem {
   Spot { point: point_at(piece, place.t), direction: Motion(piece).direction_at(place.true_t) }
 }
 
+// Returns the pieces from one distance to another, which start and end on the spots there. Only the
+// first and last may be cut, and repeats' pieces at the very ends are left out. On a closed curve,
+// the part may run through the first knot, and stops after one lap. A part of no length is one
+// piece that stays at the spot.
+pub fn MeasuredCurve.part(self, from: F64, to: F64) -> List<Piece> fails MeasureProblem {
+  if not (from.is_finite() and to.is_finite()) { fail :not_finite }
+  if to < from { fail :backward }
+  if @pieces.is_empty() { fail :no_knots }
+  if @length() == 0.0 { return [dot_at(@pieces[0].start)] }
+
+  first = @in_range(from)
+  last = if @is_closed and to - from >= @length() { first } else { @in_range(to) }
+
+  // Rounding can bring the two together, both when they're very close and when they're a lap apart.
+  wraps = @is_closed and (last < first or (last == first and to - from > @length() / 2.0))
+  start = @locate(first)
+  if @end_of_part(last, wraps) is some(end) and start.is_before(end) {
+    @pieces_between(@start_of_part(start, end), end)
+  } else {
+    [dot_at(point_at(@pieces[start.at], start.t))]
+  }
+}
+
 // A place on piece `at`, which isn't a repeat's. `t` is `true_t`, or 0 or 1 if that's very near.
 type Place { at: Size, t: F64, true_t: F64 }
+
+// An end of a part. Past a closed curve's first knot, `at` keeps counting into a second lap.
+type Cut { at: Size, t: F64 }
+
+// Between two very close distances, rounding may put the `t`s out of order, and that's still a cut.
+fn Place.is_before(self, end: Cut) -> Bool {
+  @at < end.at or (@at == end.at and @t != end.t and @t != 1.0)
+}
 
 fn MeasuredCurve.in_range(self, distance: F64) -> F64 {
   if @is_closed { distance.floor_mod(@length()) } else { distance.clamp(0.0, @length()) }
@@ -59,6 +90,38 @@ fn MeasuredCurve.locate(self, distance: F64) -> Place {
 // Returns where the curve arrives at the knots that have this distance, which is more than 0.
 fn MeasuredCurve.arrival(self, distance: F64) -> Place {
   Place { at: @distances.partition_point(start => start < distance) - 1, t: 1.0, true_t: 1.0 }
+}
+
+// At a knot, a part ends on the piece that arrives there. Returns none if no piece does.
+fn MeasuredCurve.end_of_part(self, distance: F64, wraps: Bool) -> Cut? {
+  place = @locate(distance)
+  lap = if wraps { @pieces.size } else { 0 }
+  if place.t != 0.0 { return Cut { at: lap + place.at, t: place.t } }
+
+  knot = @distances[place.at]
+  if knot > 0.0 { return Cut { at: lap + @arrival(knot).at, t: 1.0 } }
+  if wraps { Cut { at: @arrival(@length()).at, t: 1.0 } } else { none }
+}
+
+// From the very end of a piece, a part starts with the next piece that leaves that point.
+fn MeasuredCurve.start_of_part(self, place: Place, end: Cut) -> Cut {
+  if place.t != 1.0 { return Cut { at: place.at, t: place.t } }
+
+  for at in place.at + 1..end.at {
+    piece = @pieces[at % @pieces.size]
+    if not (is_dot(piece) and piece.start == piece.end) { return Cut { at, t: 0.0 } }
+  }
+
+  Cut { at: end.at, t: 0.0 }
+}
+
+fn MeasuredCurve.pieces_between(self, start: Cut, end: Cut) -> List<Piece> {
+  List.filled_by(end.at - start.at + 1, offset => {
+    at = (start.at + offset) % @pieces.size
+    from = if offset == 0 { start.t } else { 0.0 }
+    to = if start.at + offset == end.at { end.t } else { 1.0 }
+    cut(@pieces[at], from, to, @grain(at) / 3.0)
+  })
 }
 
 // A place that's nearer than this to an end of piece `at` is moved to that end, since rounding

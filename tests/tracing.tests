@@ -1,13 +1,21 @@
 // The ticket's curves, and a slow way to follow a curve that shares nothing with the package's.
 import hobby { Knot, MeasuredCurve, Piece, Point }
 
-import ./helpers { curve, knots_at }
+import ./helpers { curve, is_near, knots_at }
 
 pub fn point(x: F64, y: F64) -> Point { Point { x, y } }
 
 pub fn piece_of(points: [(F64, F64); 4]) -> Piece {
   [start, start_handle, end_handle, end] = points.map(((x, y)) => point(x, y)) else panic("four")
   Piece { start, start_handle, end_handle, end }
+}
+
+// The ticket gives its numbers to four decimal places.
+pub fn expect_piece(piece: Piece, points: [(F64, F64); 4]) {
+  expected = piece_of(points)
+  expect is_near(piece.start, expected.start, 5e-5) and is_near(piece.end, expected.end, 5e-5)
+  expect is_near(piece.start_handle, expected.start_handle, 5e-5)
+  expect is_near(piece.end_handle, expected.end_handle, 5e-5)
 }
 
 pub fn measured(pieces: [Piece], is_closed: Bool = false) -> MeasuredCurve {

@@ -1,0 +1,226 @@
+import hobby { Knot, Piece, Point }
+
+import ./helpers { Mark, Sketch, curve, is_near, is_repeat, knots_of }
+import ./tracing {
+  GridPiece, bent_line, doubling_back, expect_piece, measured, moved, piece_of, piece_on, point,
+  ring, share_of, spiral, two_repeats,
+}
+
+fn staying_at(at: Point) -> List<Piece> {
+  [Piece { start: at, start_handle: at, end_handle: at, end: at }]
+}
+
+fn is_dot(piece: Piece) -> Bool {
+  is_repeat(piece.start, piece.end)
+    and (piece.start_handle, piece.end_handle) == (piece.start, piece.end)
+}
+
+test "a part through a corner has a piece on each side" {
+  part = measured(bent_line()).part(25, 80)
+  expect part.size == 2
+  expect_piece(part[0], [(15.0, 20.0), (20.0, 26.6667), (25.0, 33.3333), (30.0, 40.0)])
+  expect_piece(part[1], [(30.0, 40.0), (30.0, 50.0), (30.0, 60.0), (30.0, 70.0)])
+}
+
+test "only the first and last pieces are cut" {
+  whole = measured(spiral())
+  part = whole.part(10, whole.length() - 10.0)
+  expect part.size == 4 and measured(part).length().is_near(191.0475, 5e-5)
+  expect_piece(part[0], [(9.9869, 0.1541), (32.7195, 2.437), (52.4917, 17.7864), (60.0, 40.0)])
+  expect part[1..3] == spiral()[1..3]
+  expect_piece(part[3], [(10.0, 70.0), (9.7444, 62.289), (14.0173, 55.5365), (20.3598, 52.2012)])
+}
+
+test "a part of a closed curve may run through the first knot" {
+  part = measured(ring(), true).part(-50, 50)
+  expect part.size == 2
+  expect_piece(part[0], [(87.7791, -47.9437), (95.5704, -33.709), (100.0, -17.3718), (100.0, 0.0)])
+  expect_piece(part[1], [(100.0, 0.0), (100.0, 17.3718), (95.5704, 33.709), (87.7791, 47.9437)])
+}
+
+test "a part of a closed curve stops after one lap" {
+  whole = measured(ring(), true)
+  lap = whole.part(50, 5000)
+  expect lap.size == 5 and lap[4].end == lap[0].start
+  expect is_near(lap[0].start, point(87.7791, 47.9437), 5e-5)
+  expect whole.part(0, whole.length()) == ring()
+  expect measured(whole.part(-1e308, 1e308)).length().is_near(whole.length(), 1e-7)
+}
+
+test "a lap is a lap, however its second distance is rounded" (thousandths: i32) {
+  (whole, from) = (measured(ring(), true), F64(thousandths) / 1000.0)
+  expect measured(whole.part(from, from + whole.length())).length().is_near(whole.length(), 1e-7)
+  expect measured(whole.part(from, from.nextafter(1e99))).length() < 1e-7
+}
+
+test "repeats' pieces are kept inside a part, and left out at its ends" {
+  (pieces, whole) = (two_repeats(), measured(two_repeats()))
+  expect whole.part(0, 100) == pieces[..1]
+  expect whole.part(100, 150) == pieces[2..3]
+  expect whole.part(0, 150) == pieces[..3] and whole.part(-9, 999) == pieces[..3]
+  expect whole.part(100.0 - 1e-13, 150) == pieces[2..3]
+}
+
+test "where a repeat's copies differ, a part starts on the spot and ends where it arrives" {
+  (near, far) = (0.3, 0.1 + 0.2)
+  pieces = hobby.open_curve([Knot(0, 0), Knot(near, 0), Knot(far, 0), Knot(far, 1)])
+  whole = measured(pieces)
+  expect whole.part(0, each(near, near + 1e-14)) == pieces[..1]
+  expect whole.part(near, 9) == pieces[2..]
+  expect whole.part(near, near) == staying_at(point(far, 0))
+  expect whole.spot(near - 1e-14).point == point(near, 0)
+  expect whole.part(near - 1e-14, 9) == pieces[1..]
+}
+
+test "a repeat where a loop closes is kept only in a part that runs through it" {
+  pieces = hobby.closed_curve([Knot(0, 0), Knot(8, 0), Knot(8, 8), Knot(0, 0)])
+  whole = measured(pieces, true)
+  expect whole.part(0, whole.length()) == pieces[..3]
+  second = whole.knot_distances()[1]
+  expect whole.part(second, 999) == pieces[1..] + pieces[..1]
+}
+
+test "a part of no length is one piece that stays at the spot" {
+  line = measured(bent_line())
+  (from, to) = each((25.0, 25.0), (50.0, 50.0), (-9.0, 0.0), (110.0, 500.0))
+  expect line.part(from, to) == staying_at(line.spot(from).point)
+  expect measured(hobby.open_curve([Knot(3, 4)])).part(from, to) == staying_at(point(3, 4))
+}
+
+test "a part that comes back to its start isn't taken for a repeat" {
+  loop_piece = piece_of([(5.0, 5.0), (9.0, 5.0), (5.0, 9.0), (5.0, 5.0)])
+  expect measured(measured([loop_piece]).part(0, 99)).length() > 4.0
+  expect measured(measured(doubling_back()).part(0, 210.0868)).length().is_near(210.0868, 1e-7)
+}
+
+test "a part that ends at a cusp arrives along the curve" {
+  turn = each(point(1, 0), point(0.6, 0.8), point(-0.28, 0.96))
+  cusp = piece_of([(0.0, 0.0), (1.0, 1.0), (1.0, 0.0), (0.0, 1.0)])
+  whole = measured([moved(cusp, p => p.rotate(turn) + point(1e4, 1e4))])
+  half = measured(whole.part(0, whole.length() / 2.0))
+  expect half.spot(9).direction is some(direction) and direction.cross(turn).abs() < 0.01
+}
+
+test "a part needs finite distances in order, and a curve with knots" {
+  (line, bad) = (measured(bent_line()), each(F64.nan(), F64.infinity(), -F64.infinity()))
+  expect line.part(80, 25) fails :backward
+  expect line.part(900, 800) fails :backward
+  expect line.part(bad, 25) fails :not_finite
+  expect line.part(25, bad) fails :not_finite
+  expect measured([]).part(0, 0) fails :no_knots
+}
+
+fn expect_on_curve(pieces: [Piece], is_closed: Bool, from: F64, to: F64, least_tolerance: F64) {
+  whole = measured(pieces, is_closed)
+  part = measured(whole.part(from, to))
+  tolerance = max(1e-9 * whole.length(), least_tolerance)
+  expected = if is_closed {
+    min(to - from, whole.length())
+  } else {
+    to.clamp(0.0, whole.length()) - from.clamp(0.0, whole.length())
+  }
+
+  expect part.length().is_near(expected, tolerance)
+  expect part.spot(0).point == whole.spot(from).point
+  for step in 1..=5 {
+    along = expected * (F64(step) / 5.0)
+    on_whole = whole.spot((if is_closed { from } else { max(from, 0.0) }) + along)
+    expect is_near(part.spot(along).point, on_whole.point, tolerance)
+  }
+}
+
+test "a part lies on its curve" (sketch: Sketch, is_closed: Bool, picks: (u8, u8)) {
+  pieces = curve(knots_of(sketch), is_closed)
+  if pieces.is_empty() { return }
+  length = measured(pieces, is_closed).length()
+  from = (share_of(picks.0) * 1.5 - 0.3) * length
+  expect_on_curve(pieces, is_closed, from, from + share_of(picks.1) * 1.2 * length, 0.0)
+}
+
+test "a part of a piece of my own lies on it, at any size" (grid: GridPiece, picks: (u8, u8)) {
+  scale = F64(1).ldexp(each(0, -1000, 1018))
+  pieces = [moved(piece_on(grid), p => p * scale)]
+  (a, b, length) = (share_of(picks.0), share_of(picks.1), measured(pieces).length())
+  expect_on_curve(pieces, false, min(a, b) * length, max(a, b) * length, 0.0)
+}
+
+fn unit(vector: Point) -> Point {
+  (vector / vector.max_abs_component()).normalize() else panic("a handle is on its endpoint")
+}
+
+// How near to a knot a cut is, as a power of two times the curve's length.
+type Nearness = Int where 0 <= it <= 45
+
+// Cuts on both sides of a knot, and expects the handles there to point as they did.
+fn expect_no_new_kink(knots: [Knot], pick: u8, nearness: (Nearness, Nearness), tolerance: F64) {
+  pieces = hobby.open_curve(knots)
+  if pieces.size < 2 { return }
+  at = 1 + Int(pick) % (pieces.size - 1)
+  (before, after, whole) = (pieces[at - 1], pieces[at], measured(pieces))
+  if is_dot(before) or is_dot(after) { return }
+
+  distances = whole.knot_distances()
+  from = max(distances[at] - whole.length().ldexp(-10 - nearness.0), distances[at - 1])
+  to = min(distances[at] + whole.length().ldexp(-10 - nearness.1), distances[at + 1])
+  part = whole.part(from, to)
+  expect part.size <= 2 and part[0].start == whole.spot(from).point
+  expect part[part.size - 1].end == whole.spot(to).point
+  expect_on_curve(pieces, false, from, to, 1e-12 * after.start.max_abs_component())
+  if part is [left, right] {
+    expect is_near(
+      unit(left.end - left.end_handle),
+      unit(before.end - before.end_handle),
+      tolerance,
+    )
+    expect is_near(
+      unit(right.start_handle - right.start),
+      unit(after.start_handle - after.start),
+      tolerance,
+    )
+  }
+}
+
+test "no cut makes a kink, however near a knot" (
+  sketch: Sketch,
+  pick: u8,
+  nearness: (Nearness, Nearness),
+) {
+  expect_no_new_kink(knots_of(sketch), pick, nearness, 0.002)
+}
+
+test "no cut makes a kink at any tension, size or place" (
+  sketch: Sketch,
+  pick: u8,
+  nearness: (Nearness, Nearness),
+) {
+  (scale, origin, tightness) = (each(1.0, 1e-290, 1e290), each(0.0, 1e9), each(1.0, 1e6, 1e20))
+  var knots = knots_of(sketch)
+  for edit knot in knots {
+    knot.point = (knot.point + point(origin, origin)) * scale
+    knot.tension *= tightness
+  }
+
+  expect_no_new_kink(knots, pick, nearness, 0.002)
+}
+
+test "edits after a pin change no distance, spot or part short of it" (
+  left: Sketch,
+  mark: Mark,
+  tails: (Sketch, Sketch),
+  picks: (u8, Nearness),
+) {
+  (before, pin) = (knots_of(left), knots_of([Mark { ..mark, style: 4 }]))
+  if pin[0].join is not :pinned(_) { return }
+  copy_of_pin = Knot { point: pin[0].point * (1.0 + 1e-14) }
+  edit_start = each([copy_of_pin], [Knot(1e15, 0)])
+  whole = measured(hobby.open_curve(before + pin + knots_of(tails.0)))
+  edited = measured(hobby.open_curve(before + pin + edit_start + knots_of(tails.1)))
+  expect whole.knot_distances()[..=before.size] == edited.knot_distances()[..=before.size]
+
+  at_pin = whole.knot_distances()[before.size]
+  (from, to) = (share_of(picks.0) * at_pin, at_pin - at_pin.ldexp(-7 - picks.1))
+  if not (from <= to < at_pin) { return }
+  expect whole.spot(from) == edited.spot(from) and whole.spot(to) == edited.spot(to)
+  expect whole.part(from, to) == edited.part(from, to)
+  expect whole.part(to, at_pin) == edited.part(to, at_pin)
+}
