@@ -166,6 +166,19 @@ pub type MeasuredCurve = curve.MeasuredCurve
 // no direction.
 pub data Spot { point: Point, direction: Point? }
 
+// A shape in a diagram, at whose edge a curve can start or stop. It includes that edge.
+pub type Node =
+  // Its center and its radius.
+  | circle(Point, F64)
+  // An upright box, by the corner with its least x and y, and the corner with its greatest.
+  | box(Point, Point)
+
+pub fn circle(x: F64, y: F64, radius: F64) -> Node { :circle(Point { x, y }, radius) }
+
+pub fn box(least_x: F64, least_y: F64, greatest_x: F64, greatest_y: F64) -> Node {
+  :box(Point { x: least_x, y: least_y }, Point { x: greatest_x, y: greatest_y })
+}
+
 // Why a curve can't be measured, or a question about it can't be answered. The number is a piece's
 // position in the list, counting from 0.
 pub type MeasureProblem =
@@ -176,6 +189,9 @@ pub type MeasureProblem =
   | not_finite
   // A part's second distance is below its first.
   | backward
+  | negative_radius
+  // A box's least x or y is above its greatest.
+  | inverted_box
   | no_knots
 
 MeasureProblem is Shown {
@@ -184,8 +200,10 @@ MeasureProblem is Shown {
       :bad_piece(at) => "piece {at} needs finite coordinates"
       :gap(at) => "piece {at} doesn't start where the one before it ends"
       :too_long => "the curve's length is too large for a 64-bit float"
-      :not_finite => "a distance has to be finite"
+      :not_finite => "a distance, or a number in a node, has to be finite"
       :backward => "a part's second distance can't be below its first"
+      :negative_radius => "a circle's radius can't be negative"
+      :inverted_box => "a box's least x or y can't be above its greatest"
       :no_knots => "a curve with no knots has no spots or parts"
     }
   }

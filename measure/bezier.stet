@@ -14,6 +14,15 @@ pub fn controls_of(piece: Piece) -> [Point; 4] {
   [piece.start, piece.start_handle, piece.end_handle, piece.end]
 }
 
+pub fn reversed(piece: Piece) -> Piece {
+  Piece {
+    start: piece.end,
+    start_handle: piece.end_handle,
+    end_handle: piece.start_handle,
+    end: piece.start,
+  }
+}
+
 pub fn point_at(piece: Piece, t: F64) -> Point { blossom(piece, t, t, t) }
 
 pub fn dot_at(point: Point) -> Piece {

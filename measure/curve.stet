@@ -1,8 +1,9 @@
 // A curve whose knots' distances are known.
-import ../hobby { MeasureProblem, Piece, Spot }
+import ../hobby { MeasureProblem, Node, Piece, Spot }
 import ../solver/plane { resolution }
-import ./bezier { controls_of, cut, dot_at, is_dot, point_at }
+import ./bezier { controls_of, cut, dot_at, is_dot, point_at, reversed }
 import ./motion { Motion }
+import ./node { check_node, contains, exit_from }
 
 // `distances` has the distance at which each piece starts, and then the length. Only a repeat's
 // piece starts and ends at the same distance.
@@ -57,6 +58,53 @@ pub fn MeasuredCurve.part(self, from: F64, to: F64) -> List<Piece> fails Measure
   } else {
     [dot_at(point_at(@pieces[start.at], start.t))]
   }
+}
+
+// Returns the part from where the curve first leaves the start's node to where it last enters the
+// end's. An end that has no node, or isn't in it, stays as it is. If nothing is left, there are no
+// pieces.
+pub fn MeasuredCurve.between(self, start: Node? = none, end: Node? = none) -> List<Piece>
+    fails MeasureProblem {
+  if start is some(node) { check_node(node) }
+  if end is some(node) { check_node(node) }
+  if @pieces.is_empty() { fail :no_knots }
+
+  var from = 0.0, to = @length(), cuts = 0
+  if start is some(node) and contains(node, @pieces[0].start) {
+    from = @first_exit(node) else return []
+    cuts += 1
+  }
+
+  if end is some(node) and contains(node, @pieces[@pieces.size - 1].end) {
+    to = @last_entry(node) else return []
+    cuts += 1
+  }
+
+  // Where two nodes touch, rounding may seem to leave a little between them.
+  rounding = 1e-14 * max(@length(), @pieces[0].start.max_abs_component())
+  if (cuts == 1 and to <= from) or (cuts == 2 and to - from <= rounding) { return [] }
+  @part(from, to)
+}
+
+fn MeasuredCurve.first_exit(self, node: Node) -> F64? {
+  for at, piece in @pieces {
+    if exit_from(node, piece) is some(t) { return @distance_to(at, t) }
+  }
+
+  none
+}
+
+fn MeasuredCurve.last_entry(self, node: Node) -> F64? {
+  for at, piece in reverse @pieces {
+    if exit_from(node, reversed(piece)) is some(t) { return @distance_to(at, 1.0 - t) }
+  }
+
+  none
+}
+
+// A repeat's piece counts as 0, even if its ends differ.
+fn MeasuredCurve.distance_to(self, at: Size, t: F64) -> F64 {
+  min(@distances[at] + Motion(@pieces[at]).length_to(t), @distances[at + 1])
 }
 
 // A place on piece `at`, which isn't a repeat's. `t` is `true_t`, or 0 or 1 if that's very near.

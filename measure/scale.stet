@@ -10,6 +10,10 @@ pub fn scale_for(largest: F64) -> F64 {
 }
 
 // Returns `(to - from) * scale`, in whichever order doesn't overflow.
-pub fn scaled_step(from: Point, to: Point, scale: F64) -> Point {
+pub fn scaled_gap(from: F64, to: F64, scale: F64) -> F64 {
   if scale < 1.0 { to * scale - from * scale } else { (to - from) * scale }
+}
+
+pub fn scaled_step(from: Point, to: Point, scale: F64) -> Point {
+  Point { x: scaled_gap(from.x, to.x, scale), y: scaled_gap(from.y, to.y, scale) }
 }

@@ -1,0 +1,78 @@
+// Polynomials on the range from 0 to 1, in Bernstein form. One never rises above its largest
+// coefficient, and equals its first and last at the two ends.
+
+pub type Degree = Int where 0 <= it <= 6
+
+// Only the coefficients up to the degree are used.
+pub data Polynomial { coefficients: [F64; 7], degree: Degree }
+
+// Returns where it first rises above 0 on its way to more than `slack`. Between its turning points
+// it goes only one way, so no rise is missed, however brief.
+pub fn Polynomial.first_rise(self, slack: F64) -> F64? {
+  if @coefficients[..=@degree].all(coefficient => coefficient <= slack) { return none }
+
+  var low = 0.0
+  for high in @turning_points() {
+    if @value(high) > slack {
+      return if @value(low) > 0.0 { low } else { @crossing(low, high) }
+    }
+
+    low = high
+  }
+
+  none
+}
+
+// Returns them in order, and then 1. Each derivative crosses 0 at most once between the crossings
+// of the next, so this works up from the last.
+fn Polynomial.turning_points(self) -> List<F64> {
+  var points: List<F64> = [1.0]
+  for order in reverse 1..@degree {
+    slope = @derivative(order)
+    var crossings = List<F64>(), low = 0.0
+    for high in points {
+      if (slope.value(low) > 0.0) != (slope.value(high) > 0.0) {
+        crossings.push(slope.crossing(low, high))
+      }
+
+      low = high
+    }
+
+    points = crossings + [1.0]
+  }
+
+  points
+}
+
+// This leaves out a positive factor.
+fn Polynomial.derivative(self, order: Degree) -> Polynomial {
+  require order <= @degree
+
+  var coefficients = @coefficients
+  for round in 0..order {
+    for at in 0..@degree - round { coefficients[at] = coefficients[at + 1] - coefficients[at] }
+  }
+
+  Polynomial { coefficients, degree: @degree - order }
+}
+
+fn Polynomial.value(self, t: F64) -> F64 {
+  var values = @coefficients
+  for count in reverse 1..=@degree {
+    for at in 0..count { values[at] = values[at] * (1.0 - t) + values[at + 1] * t }
+  }
+
+  values[0]
+}
+
+// It has to be above 0 at just one of the two ends.
+fn Polynomial.crossing(self, from: F64, to: F64) -> F64 {
+  ends_above = @value(to) > 0.0
+  var low = from, high = to
+  for _ in 0..54 {
+    middle = (low + high) / 2.0
+    if (@value(middle) > 0.0) == ends_above { high = middle } else { low = middle }
+  }
+
+  high
+}
