@@ -38,7 +38,50 @@ fn main() {
 - Both calls fail with a `Problem`: `bad_point`, `bad_direction` or `bad_tension`, with the knot's position, or `overflow` if the curve is too large for 64-bit floats.
 - Time and memory grow in step with the number of knots. A million take about 0.2 seconds.
 
-demo/main.stet draws six curves as SVG: `stet run demo/main.stet > curves.svg`.
+## Finding your way along a curve
+Measure a curve once, and then ask for spots and parts by their distance along it from its start. This joins two nodes by a labeled arrow:
+
+```stet
+import sketch/hobby { Knot }
+
+fn main() {
+  curve = hobby.measure_open(hobby.open_curve([Knot(0, 0), Knot(100, 60), Knot(200, 0)]))
+
+  // These are the pieces to draw, from the edge of the box to the edge of the circle.
+  pieces = curve.between(start: hobby.box(-40, -15, 40, 15), end: hobby.circle(200, 0, 25))
+  if pieces.is_empty() { return }
+
+  arrow = hobby.measure_open(pieces)
+  label = arrow.spot(arrow.length() / 2.0).point
+  Console.print("The label goes at ({label.x.to_fixed(1)}, {label.y.to_fixed(1)}).")
+
+  tip = arrow.spot(arrow.length())
+  if tip.direction is some(heading) {
+    (base, side) = (tip.point - heading * 8.0, heading.perpendicular() * 3.0)
+    corners = [tip.point, base + side, base - side]
+    Console.print(corners.map(p => "({p.x.to_fixed(1)}, {p.y.to_fixed(1)})").join(" "))
+  }
+}
+```
+
+| Call | What it does |
+|-|-|
+| `measure_open(pieces)`, `measure_closed(pieces)` | Returns a `MeasuredCurve`. The pieces may be a drawn curve's, a part's or your own. An open curve stays open even if it ends on its first point. |
+| `curve.length()`, `curve.knot_distances()` | The length, and each knot's distance. A repeat's piece counts as 0. |
+| `curve.spot(distance)` | Returns the `point` there, and the `direction` as a vector of length 1. Only a curve of length 0 has none. |
+| `curve.part(from, to)` | Returns the pieces from one distance to the other. |
+| `curve.between(start: node, end: node)` | Returns the part from where the curve first leaves the start's node to where it last enters the end's, or no pieces if nothing is left. An end stays as it is if you leave its node out, or if it isn't in it. |
+| `circle(x, y, radius)`, `box(least_x, least_y, greatest_x, greatest_y)` | A `Node`, which includes its edge. |
+
+- On an open curve, a distance beyond an end counts as that end. On a closed curve, distances wrap round both ways, and a part may run through the first knot, for one lap at most.
+- At a corner or a repeat, a spot has the point and direction with which the curve leaves. At an open curve's end, it has those with which it arrives. Where a piece stops and doubles back, it may have either direction.
+- A part starts and ends exactly on the spots at its two distances, except that at a repeat it ends on the copy where it arrives. Only its first and last pieces may be cut. The others are kept bit for bit, but repeats' pieces at its very ends are left out. A part of no length is one piece that stays at the spot.
+- Lengths and points are right to 1e-9 of the curve's length, or to the limit for a repeat if that's more. A spot that's well within that of a knot is put on the knot, so that a cut can't leave a sliver with a kink. NOTES.md has the details.
+- These calls fail with a `MeasureProblem`. Measuring refuses a piece with a number that isn't finite (`bad_piece`), a piece that doesn't start exactly where the one before it ends (`gap`), and a length that's too large for a float (`too_long`). The others refuse a number that isn't finite (`not_finite`), a second distance below the first (`backward`), a `negative_radius`, an `inverted_box`, and a curve with `no_knots`.
+- Measuring takes time in step with the number of pieces. A million gentle ones take about 0.2 seconds, and a million spots on them 1.5 seconds. If every piece is very tight or doubles back, that's up to about 12 and 7 seconds.
+
+## The demo
+demo/main.stet draws six curves, and two nodes joined by a labeled arrow, as SVG: `stet run demo/main.stet > curves.svg`.
 
 ## What's proved
 For any input:

@@ -1,5 +1,6 @@
-// Prints an SVG picture of six curves, with their points and handles. In SVG, y points down.
-import hobby { Knot, Piece, Point }
+// Prints an SVG picture of six curves, with their points and handles, and of two nodes joined by a
+// labeled arrow. In SVG, y points down.
+import hobby { Knot, Node, Piece, Point }
 import markup
 
 data Figure { caption: Text, pieces: List<Piece> }
@@ -59,17 +60,59 @@ fn draw(figure: Figure, left: Int, top: Int) -> Html {
     """
 }
 
+fn draw_node(node: Node) -> Html {
+  match node {
+    :circle(center, radius) => "<circle cx='{center.x}' cy='{center.y}' r='{radius}'/>"
+    :box(least, greatest) => {
+      size = greatest - least
+      "<rect x='{least.x}' y='{least.y}' width='{size.x}' height='{size.y}'/>"
+    }
+  }
+}
+
+// Draws the part of a curve that's between two nodes, with a head at its end and a label halfway.
+fn draw_arrow(knots: [Knot], from: Node, to: Node, label: Str) -> Html {
+  pieces = hobby.measure_open(hobby.open_curve(knots)).between(from, to)
+  if pieces.is_empty() { return "" }
+
+  arrow = hobby.measure_open(pieces)
+  (middle, tip) = (arrow.spot(arrow.length() / 2.0).point, arrow.spot(arrow.length()))
+  heading = tip.direction else return ""
+  (base, side) = (tip.point - heading * 16.0, heading.perpendicular() * 6.0)
+
+  // The line stops inside the head, so that its width doesn't blunt the tip.
+  shaft = arrow.part(0, max(arrow.length() - 12.0, 0.0))
+  """
+    <path d="{path_data(shaft)}" fill="none" stroke="#1e3a8a" stroke-width="3"/>
+    <polygon points="{pair(tip.point)} {pair(base + side)} {pair(base - side)}" fill="#1e3a8a"/>
+    <text x="{middle.x.to_fixed(2)}" y="{middle.y.to_fixed(2)}" dy="-10">{label}</text>
+    """
+}
+
+fn diagram(top: Int) -> Html {
+  (from, to) = (hobby.box(90, 130, 210, 180), hobby.circle(570, 155, 40))
+  """
+    <g transform="translate(0 {top})" text-anchor="middle" font-family="sans-serif" font-size="14">
+    <g fill="#fed7aa" stroke="#c2410c">{draw_node(from)}{draw_node(to)}</g>
+    {draw_arrow([Knot(150, 155), Knot(270, 70), Knot(570, 155)], from, to, "halfway")}
+    <text x="360" y="226">between two nodes</text>
+    </g>
+    """
+}
+
 fn picture() -> Html {
   var drawn = List<Html>()
   for at, figure in figures() {
     drawn.push(draw(figure, at % columns * figure_size, at / columns * figure_size))
   }
 
-  (width, height) = (columns * figure_size, drawn.size.ceil_div(columns) * figure_size)
+  diagram_top = drawn.size.ceil_div(columns) * figure_size
+  (width, height) = (columns * figure_size, diagram_top + figure_size)
   """
     <svg xmlns="http://www.w3.org/2000/svg" width="{width}" height="{height}">
     <rect width="{width}" height="{height}" fill="white"/>
     {drawn}
+    {diagram(diagram_top)}
     </svg>
     """
 }

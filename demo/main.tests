@@ -4,7 +4,15 @@ test "pieces are written as an SVG path" {
     == "M0.00,0.00 C1.00,0.00 2.00,0.00 3.00,0.00 C3.00,2.00 3.00,4.00 3.00,6.00"
 }
 
-test "the picture has all six figures" {
+test "the picture has all six figures, and the diagram" {
   svg = picture().text()
-  expect svg.starts_with("<svg ") and svg.count("<g ") == 6
+  expect svg.starts_with("<svg ") and svg.count("<g transform") == 7 and svg.contains(">halfway<")
+}
+
+test "an arrow goes from edge to edge, with its label halfway" {
+  (from, to) = (hobby.box(-10, -10, 10, 10), hobby.circle(100, 0, 20))
+  svg = draw_arrow([Knot(0, 0), Knot(100, 0)], from, to, "sends").text()
+  expect svg.contains(`d="M10.00,0.00 `)
+  expect svg.contains(`points="80.00,0.00 64.00,6.00 64.00,-6.00"`)
+  expect svg.contains(`<text x="45.00" y="0.00" dy="-10">sends</text>`)
 }
