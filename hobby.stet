@@ -211,11 +211,17 @@ MeasureProblem is Shown {
 
 // Measures the pieces of an open curve or of a part. It stays open even if it ends where it starts.
 pub fn measure_open(take pieces: List<Piece>) -> MeasuredCurve fails MeasureProblem {
+  claim if is_chain(old pieces, false) { succeeds or fails :too_long } else { fails }
+  claim if succeeds { result.is_of(old pieces, false) }
+
   curve.measure(pieces, false)
 }
 
 // Measures the pieces of a closed curve, on which distances wrap round.
 pub fn measure_closed(take pieces: List<Piece>) -> MeasuredCurve fails MeasureProblem {
+  claim if is_chain(old pieces, true) { succeeds or fails :too_long } else { fails }
+  claim if succeeds { result.is_of(old pieces, true) }
+
   curve.measure(pieces, true)
 }
 
@@ -367,4 +373,28 @@ pub spec fn span_of(start: Point, end: Point, tension: F64) -> F64 {
 // The handle is at least a sixteenth of the span from its point.
 pub spec fn stands_off(point: Point, handle: Point, span: F64) -> Bool {
   (handle - point).max_abs_component() >= span / 16.0
+}
+
+// The pieces are finite, and each starts where the one before it ends.
+pub spec fn is_chain(pieces: [Piece], is_closed: Bool) -> Bool {
+  (every piece in pieces { piece.is_finite() })
+    and (every at in 1..pieces.size { pieces[at].start == pieces[at - 1].end })
+    and if is_closed and pieces.size > 0 { pieces[0].start == pieces[pieces.size - 1].end }
+}
+
+// It's a repeat's piece.
+pub spec fn Piece.is_dot(self) -> Bool {
+  is_repeat(@start, @end) and @start_handle == @start and @end_handle == @end
+}
+
+pub spec fn Piece.stays_at(self, point: Point) -> Bool {
+  @start == point and @start_handle == point and @end_handle == point and @end == point
+}
+
+pub spec fn Node.is_valid(self) -> Bool {
+  match self {
+    :circle(center, radius) => center.is_finite() and radius.is_finite() and radius >= 0.0
+    :box(least, greatest) =>
+      least.is_finite() and greatest.is_finite() and least.x <= greatest.x and least.y <= greatest.y
+  }
 }

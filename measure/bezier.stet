@@ -5,6 +5,8 @@ import ../solver/plane { Point, coincide, resolution }
 
 // The ends alone don't say, since a part of one piece can be a loop.
 pub fn is_dot(piece: Piece) -> Bool {
+  claim result == piece.is_dot()
+
   coincide(piece.start, piece.end)
     and piece.start_handle == piece.start
     and piece.end_handle == piece.end
@@ -23,7 +25,13 @@ pub fn reversed(piece: Piece) -> Piece {
   }
 }
 
-pub fn point_at(piece: Piece, t: F64) -> Point { blossom(piece, t, t, t) }
+pub fn point_at(piece: Piece, t: F64) -> Point {
+  claim if piece.is_finite() { result.is_finite() }
+  claim if t == 0.0 { identical(result, piece.start) }
+  claim if t == 1.0 { identical(result, piece.end) }
+
+  blossom(piece, t, t, t)
+}
 
 pub fn dot_at(point: Point) -> Piece {
   Piece { start: point, start_handle: point, end_handle: point, end: point }
@@ -32,6 +40,11 @@ pub fn dot_at(point: Point) -> Piece {
 // Returns the piece from one `t` to another. At an end that isn't cut, the handle stays on its
 // line, and isn't brought closer than `shortest`, where rounding would turn it and make a kink.
 pub fn cut(piece: Piece, from: F64, to: F64, shortest: F64) -> Piece {
+  claim if piece.is_finite() { result.is_finite() }
+  claim identical(result.start, point_at(piece, from))
+    and identical(result.end, point_at(piece, to))
+  claim if from == 0.0 and to == 1.0 { identical(result, piece) }
+
   if from == 0.0 and to == 1.0 { return piece }
 
   (start, end) = (point_at(piece, from), point_at(piece, to))
@@ -72,14 +85,24 @@ fn blossom(piece: Piece, t: F64, u: F64, v: F64) -> Point {
 
 // Unlike `Vec2.mix`, this is exact at both ends, and can't overflow.
 fn mix(from: Point, to: Point, t: F64) -> Point {
-  if t <= 0.0 { return from }
-  if t >= 1.0 { return to }
-  Point { x: mix_coordinate(from.x, to.x, t), y: mix_coordinate(from.y, to.y, t) }
+  claim if from.is_finite() and to.is_finite() { result.is_finite() }
+
+  if 0.0 < t < 1.0 {
+    Point { x: mix_coordinate(from.x, to.x, t), y: mix_coordinate(from.y, to.y, t) }
+  } else if t <= 0.0 {
+    from
+  } else {
+    to
+  }
 }
 
 // The first form keeps a level line exactly level. The step only overflows if the signs differ, and
-// then the second form can't.
+// then the second form can't. The true answer is between the two, so rounding isn't let past
+// either.
 fn mix_coordinate(from: F64, to: F64, t: F64) -> F64 {
+  claim if from.is_finite() and to.is_finite() and 0.0 < t < 1.0 { result.is_finite() }
+
   step = to - from
-  if step.is_finite() { from + step * t } else { from * (1.0 - t) + to * t }
+  mixed = if step.is_finite() { from + step * t } else { from * (1.0 - t) + to * t }
+  mixed.clamp(min(from, to), max(from, to))
 }

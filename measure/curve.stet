@@ -1,16 +1,22 @@
 // A curve whose knots' distances are known.
-import ../hobby { MeasureProblem, Node, Piece, Spot }
+
+part terms
+
+import ../hobby { MeasureProblem, Node, Piece, Spot, is_chain }
 import ../solver/plane { resolution }
 import ./bezier { controls_of, cut, dot_at, is_dot, point_at, reversed }
 import ./motion { Motion }
 import ./node { check_node, contains, exit_from }
 
-// `distances` has the distance at which each piece starts, and then the length. Only a repeat's
-// piece starts and ends at the same distance.
+// `distances` has the distance at which each piece starts, and then the length.
 pub type MeasuredCurve { pieces: List<Piece>, distances: List<F64>, is_closed: Bool }
   where distances.size == pieces.size + 1
+  claim is_chain(@pieces, @is_closed) and rises_along(@distances, @pieces)
 
 pub fn measure(take pieces: List<Piece>, is_closed: Bool) -> MeasuredCurve fails MeasureProblem {
+  claim if is_chain(old pieces, is_closed) { succeeds or fails :too_long } else { fails }
+  claim if succeeds { result.is_of(old pieces, is_closed) }
+
   check_pieces(pieces, is_closed)
   distances = distances_along(pieces)
   MeasuredCurve { pieces, distances, is_closed }
@@ -28,6 +34,30 @@ pub fn MeasuredCurve.knot_distances(self) -> [F64] {
 // with which the curve leaves, and at an open curve's end, the ones with which it arrives. On an
 // open curve, a distance beyond an end counts as that end. On a closed one, distances wrap round.
 pub fn MeasuredCurve.spot(self, distance: F64) -> Spot fails MeasureProblem {
+  claim if not distance.is_finite() {
+    fails :not_finite
+  } else if @pieces.is_empty() {
+    fails :no_knots
+  } else {
+    succeeds and result.point.is_finite()
+  }
+
+  // At a knot's own distance, it's the point from which the curve leaves.
+  claim if succeeds {
+    every at, piece in @pieces {
+      if distance == @distances[at] and not piece.is_dot() { identical(result.point, piece.start) }
+    }
+  }
+
+  // At an open curve's end or beyond it, it's the point where the curve arrives.
+  claim if succeeds and not @is_closed and distance >= @length() {
+    every at, piece in @pieces {
+      if @distances[at + 1] == @length() and not piece.is_dot() {
+        identical(result.point, piece.end)
+      }
+    }
+  }
+
   if not distance.is_finite() { fail :not_finite }
   if @pieces.is_empty() { fail :no_knots }
   if @length() == 0.0 { return Spot { point: @pieces[0].start, direction: none } }
@@ -42,6 +72,20 @@ pub fn MeasuredCurve.spot(self, distance: F64) -> Spot fails MeasureProblem {
 // the part may run through the first knot, and stops after one lap. A part of no length is one
 // piece that stays at the spot.
 pub fn MeasuredCurve.part(self, from: F64, to: F64) -> List<Piece> fails MeasureProblem {
+  claim if not (from.is_finite() and to.is_finite()) {
+    fails :not_finite
+  } else if to < from {
+    fails :backward
+  } else if @pieces.is_empty() {
+    fails :no_knots
+  } else {
+    succeeds and 1 <= result.size <= @pieces.size + 1
+  }
+
+  claim if succeeds { is_chain(result, false) and is_run_of(result, @pieces) }
+  claim if succeeds { result[0].start == @spot(from).point }
+  claim if succeeds and from == to { result is [only] and only.stays_at(@spot(from).point) }
+
   if not (from.is_finite() and to.is_finite()) { fail :not_finite }
   if to < from { fail :backward }
   if @pieces.is_empty() { fail :no_knots }
@@ -53,7 +97,7 @@ pub fn MeasuredCurve.part(self, from: F64, to: F64) -> List<Piece> fails Measure
   // Rounding can bring the two together, both when they're very close and when they're a lap apart.
   wraps = @is_closed and (last < first or (last == first and to - from > @length() / 2.0))
   start = @locate(first)
-  if @end_of_part(last, wraps) is some(end) and start.is_before(end) {
+  if from < to and @end_of_part(last, wraps) is some(end) and start.is_before(end) {
     @pieces_between(@start_of_part(start, end), end)
   } else {
     [dot_at(point_at(@pieces[start.at], start.t))]
@@ -65,6 +109,11 @@ pub fn MeasuredCurve.part(self, from: F64, to: F64) -> List<Piece> fails Measure
 // pieces.
 pub fn MeasuredCurve.between(self, start: Node? = none, end: Node? = none) -> List<Piece>
     fails MeasureProblem {
+  claim if @pieces.is_empty() { fails }
+  claim if start is some(node) and not node.is_valid() { fails }
+  claim if end is some(node) and not node.is_valid() { fails }
+  claim if succeeds { is_chain(result, false) and is_run_of(result, @pieces) }
+
   if start is some(node) { check_node(node) }
   if end is some(node) { check_node(node) }
   if @pieces.is_empty() { fail :no_knots }
@@ -104,6 +153,8 @@ fn MeasuredCurve.last_entry(self, node: Node) -> F64? {
 
 // A repeat's piece counts as 0, even if its ends differ.
 fn MeasuredCurve.distance_to(self, at: Size, t: F64) -> F64 {
+  require at < @pieces.size
+
   min(@distances[at] + Motion(@pieces[at]).length_to(t), @distances[at + 1])
 }
 
@@ -119,11 +170,22 @@ fn Place.is_before(self, end: Cut) -> Bool {
 }
 
 fn MeasuredCurve.in_range(self, distance: F64) -> F64 {
-  if @is_closed { distance.floor_mod(@length()) } else { distance.clamp(0.0, @length()) }
+  claim 0.0 <= result <= @length()
+
+  wraps = @is_closed and not (0.0 <= distance < @length())
+  wrapped = if wraps { distance.floor_mod(@length()) } else { distance }
+  if wrapped > 0.0 { min(wrapped, @length()) } else { 0.0 }
 }
 
-// The distance has to be in range, and the length more than 0.
 fn MeasuredCurve.locate(self, distance: F64) -> Place {
+  require @length() > 0.0, 0.0 <= distance <= @length()
+
+  claim result.at < @pieces.size
+  claim @distances[result.at] <= distance and @distances[result.at] < @distances[result.at + 1]
+  claim distance < @distances[result.at + 1] or (distance == @length() and result.t == 1.0)
+  claim distance <= @distances[result.at + 1]
+  claim if distance == @distances[result.at] { result.t == 0.0 }
+
   if distance == @length() { return @arrival(distance) }
 
   at = @distances.partition_point(start => start <= distance) - 1
@@ -135,13 +197,24 @@ fn MeasuredCurve.locate(self, distance: F64) -> Place {
   Place { at, t, true_t }
 }
 
-// Returns where the curve arrives at the knots that have this distance, which is more than 0.
+// Returns where the curve arrives at the knots that have this distance.
 fn MeasuredCurve.arrival(self, distance: F64) -> Place {
+  require 0.0 < distance <= @length()
+
+  claim result.at < @pieces.size and @distances[result.at] < distance <= @distances[result.at + 1]
+  claim result.t == 1.0
+
   Place { at: @distances.partition_point(start => start < distance) - 1, t: 1.0, true_t: 1.0 }
 }
 
 // At a knot, a part ends on the piece that arrives there. Returns none if no piece does.
 fn MeasuredCurve.end_of_part(self, distance: F64, wraps: Bool) -> Cut? {
+  require @length() > 0.0, 0.0 <= distance <= @length()
+
+  claim if result is some(end) {
+    end.at <= (if wraps { @pieces.size } else { 0 }) + @locate(distance).at
+  }
+
   place = @locate(distance)
   lap = if wraps { @pieces.size } else { 0 }
   if place.t != 0.0 { return Cut { at: lap + place.at, t: place.t } }
@@ -153,6 +226,13 @@ fn MeasuredCurve.end_of_part(self, distance: F64, wraps: Bool) -> Cut? {
 
 // From the very end of a piece, a part starts with the next piece that leaves that point.
 fn MeasuredCurve.start_of_part(self, place: Place, end: Cut) -> Cut {
+  require place.at < @pieces.size, place.is_before(end)
+  require @is_closed or end.at < @pieces.size
+
+  claim place.at <= result.at <= end.at
+  claim point_at(@pieces[result.at % @pieces.size], result.t)
+    == point_at(@pieces[place.at], place.t)
+
   if place.t != 1.0 { return Cut { at: place.at, t: place.t } }
 
   for at in place.at + 1..end.at {
@@ -164,6 +244,13 @@ fn MeasuredCurve.start_of_part(self, place: Place, end: Cut) -> Cut {
 }
 
 fn MeasuredCurve.pieces_between(self, start: Cut, end: Cut) -> List<Piece> {
+  require not @pieces.is_empty(), start.at <= end.at
+  require @is_closed or end.at < @pieces.size
+
+  claim result.size == end.at - start.at + 1
+  claim is_chain(result, false) and is_run_of(result, @pieces)
+  claim result[0].start == point_at(@pieces[start.at % @pieces.size], start.t)
+
   List.filled_by(end.at - start.at + 1, offset => {
     at = (start.at + offset) % @pieces.size
     from = if offset == 0 { start.t } else { 0.0 }
@@ -176,10 +263,14 @@ fn MeasuredCurve.pieces_between(self, start: Cut, end: Cut) -> List<Piece> {
 // would turn the handles of a shorter sliver. It's well within the accuracy that's promised. It
 // can't depend on the curve's length, or an edit after a pin would change it.
 fn MeasuredCurve.grain(self, at: Size) -> F64 {
+  require at < @pieces.size
+
   max(1e-10 * @distances[at + 1], resolution(@pieces[at].start, @pieces[at].end) / 3.0)
 }
 
 fn check_pieces(pieces: [Piece], is_closed: Bool) fails MeasureProblem {
+  claim succeeds == is_chain(pieces, is_closed)
+
   for at, piece in pieces {
     if not controls_of(piece).all(point => point.is_finite()) { fail :bad_piece(at) }
     if at > 0 and piece.start != pieces[at - 1].end { fail :gap(at) }
@@ -190,13 +281,15 @@ fn check_pieces(pieces: [Piece], is_closed: Bool) fails MeasureProblem {
 
 // Each distance depends only on the pieces before it, so an edit after a pin can't reach it.
 fn distances_along(pieces: [Piece]) -> List<F64> fails MeasureProblem {
-  claim if succeeds { result.size == pieces.size + 1 }
+  claim (succeeds and rises_along(result, pieces)) or fails :too_long
 
   var distances: List<F64> = [0.0], distance = 0.0
 
   // What rounding has left out so far. It's added to the next piece, so that it can't build up.
   var carry = 0.0
-  for piece in pieces {
+  for at, piece in pieces {
+    invariant rises_along(distances, pieces[..at]) and identical(distance, distances[at])
+
     if not is_dot(piece) {
       owed = length_of(piece) + carry
 

@@ -112,7 +112,8 @@ test "a part needs finite distances in order, and a curve with knots" {
 
 fn expect_on_curve(pieces: [Piece], is_closed: Bool, from: F64, to: F64, least_tolerance: F64) {
   whole = measured(pieces, is_closed)
-  part = measured(whole.part(from, to))
+  cut = whole.part(from, to)
+  part = measured(cut)
   tolerance = max(1e-9 * whole.length(), least_tolerance)
   expected = if is_closed {
     min(to - from, whole.length())
@@ -122,6 +123,10 @@ fn expect_on_curve(pieces: [Piece], is_closed: Bool, from: F64, to: F64, least_t
 
   expect part.length().is_near(expected, tolerance)
   expect part.spot(0).point == whole.spot(from).point
+  if not is_closed or expected < whole.length() {
+    expect cut[cut.size - 1].end == whole.spot(to).point
+  }
+
   for step in 1..=5 {
     along = expected * (F64(step) / 5.0)
     on_whole = whole.spot((if is_closed { from } else { max(from, 0.0) }) + along)
@@ -135,6 +140,22 @@ test "a part lies on its curve" (sketch: Sketch, is_closed: Bool, picks: (u8, u8
   length = measured(pieces, is_closed).length()
   from = (share_of(picks.0) * 1.5 - 0.3) * length
   expect_on_curve(pieces, is_closed, from, from + share_of(picks.1) * 1.2 * length, 0.0)
+}
+
+test "from knot to knot, a part has the curve's own pieces, but for repeats' at its ends" (
+  sketch: Sketch,
+  is_closed: Bool,
+  picks: (u8, u8),
+) {
+  pieces = curve(knots_of(sketch), is_closed)
+  if pieces.is_empty() { return }
+  whole = measured(pieces, is_closed)
+  distances = whole.knot_distances() + [whole.length()]
+  (a, b) = (Int(picks.0) % (pieces.size + 1), Int(picks.1) % (pieces.size + 1))
+  own = pieces[min(a, b)..max(a, b)]
+  first = own.find_where(piece => not is_dot(piece)) else return
+  last = own.find_last_where(piece => not is_dot(piece)) else return
+  expect whole.part(distances[min(a, b)], distances[max(a, b)]) == own[first..=last]
 }
 
 test "a part of a piece of my own lies on it, at any size" (grid: GridPiece, picks: (u8, u8)) {
