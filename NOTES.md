@@ -32,14 +32,12 @@ Rules 2, 3 and 7 stop at a piece whose coordinates are all under about 1e-308, a
 - If several knots are invalid, the first is reported. Within a knot, a bad point comes before a bad direction, and that before a bad tension.
 
 ### Measuring
-- Lengths and points are right to 1e-9 of the curve's length, or to the limit for a repeat if that's more.
-- Pieces join up if each starts exactly where the one before it ends. On a closed curve, the first follows the last.
 - A piece is a repeat's if its ends are a repeat and each handle is on its own endpoint. So a loop that's cut out of one piece has its full length.
-- Any other piece adds to the distance, by one float if it's too short to add more, so that its knots have distances of their own.
+- Any other piece adds to the distance, by one float if it's too short to add more, so that its knots have distances of their own. It would take over four million such pieces in a row to put the length out by 1e-9.
 - Only the pieces are measured, so an open path of one point has two knots' distances, both 0, like a point that's given twice.
 - A spot that's very near an end of its piece is put on that end, so that no cut leaves a sliver too short to hold a direction. Very near is within 1e-10 of the distance of the piece's far end, or a third of the limit for a repeat if that's more. The spot keeps its own direction.
 - So a spot just short of a repeat is on the copy where the curve arrives. If the copies differ, a part from there starts with the repeat's piece, since it has to start on that spot. A part that ends just past a repeat ends on the copy where it arrives.
 - A cut never brings the handle at a knot closer to it than a third of "very near". At the cut itself, a handle that's closer than a twentieth of the limit for a repeat is put on its endpoint, so a part that short is a repeat's piece or a straight line.
 - Between nodes, a closed curve starts and ends at its first knot. With no node, I get the part from 0 to the length.
-- Each knot is in a node or not as floats say. Between knots, a curve that passes a node's edge by less than about 1e-15 of its coordinates, and comes back, has only touched it.
-- Nothing is left between two nodes that touch, or whose edges are within 1e-14 of the coordinates or the distance there.
+- Each knot is in a node or not as floats say. Between knots, a curve that passes a node's edge by less than about 1e-15 of its coordinates, and comes back, has only touched it. A circle's edge is known to about 1e-15 of its own numbers, which shows only if they're over a million times the curve's size.
+- Nothing is left between two nodes that touch, or that leave less of the curve than 1e-14 of its length or of its first point's coordinates.

@@ -101,8 +101,17 @@ A path of valid knots is *ordinary* if no coordinate, tension or part of a pin i
 
 The last two assume that Stet's `sin`, `cos` and `atan2` are about as accurate as their documentation says, since the prover can't follow them. That assumption is only tested.
 
+For measuring, with any input:
+- Pieces that aren't finite or don't join up are always refused. Others can only be refused with `too_long`.
+- The distances start at 0 and never fall. A repeat's piece adds nothing, and any other piece adds something.
+- A spot or a part is refused only for a distance that isn't finite, a second distance below the first, or a curve with no knots, and always with that reason. `between` always refuses a bad node, or a curve with no knots.
+- A spot's point is finite. At the distance of a knot from which the curve leaves, it's exactly that knot's, and at or beyond an open curve's end, it's exactly where the curve arrives.
+- A part's pieces are finite and join up, and all but the first and last are consecutive pieces of the curve, bit for bit. That goes for `between` too.
+- A part starts exactly on the spot at its first distance. If its two distances are equal, it's one piece that stays there.
+- On an open path, edits after a pin change no distance up to that pin, and no spot or part short of it, bit for bit.
+
 ## What's checked on every call
-No NaN or infinity is returned. The handles are checked, and the call fails with `overflow` if one isn't finite.
+Drawing returns no NaN or infinity. The handles are checked, and the call fails with `overflow` if one isn't finite. In the same way, measuring checks each distance, and fails with `too_long`.
 
 ## What's only tested
 - The curve is Hobby's, with the bending balanced at each free point and handles of the right length. It's compared with two of MetaPost's curves, with circles, and with a separate, dense version of the equations. The balance is also measured along long, uneven paths, and between two stretches from across the range of floats.
@@ -111,3 +120,9 @@ No NaN or infinity is returned. The handles are checked, and the call fails with
 - After rounding, the directions on the two sides of a point match to about a quarter of a degree at any tension, and to 1e-11 in a sketch of everyday numbers. That includes the shortest pieces that aren't a repeat's. It can fail where all of a piece's coordinates are under about 1e-308, as NOTES.md says.
 - Which side the curve takes where a path doubles back, or misses doing so by as little as 1e-14 radians.
 - On a path that isn't ordinary, there's no `overflow` while all coordinates are within 1e307 of zero, a pin is scaled correctly, and a huge or tiny path has the same shape as an ordinary one.
+- Lengths and spots are as accurate as promised. They're compared with a slow, separate way of tracing a curve, which includes cusps, very high tensions, and huge and tiny pieces.
+- A spot's direction is finite, has length 1 and follows the curve, and is missing only on a curve of length 0.
+- Distances wrap round a closed curve, and a part of one stops after a lap.
+- A part lies on its curve, has the right length, ends exactly on its second spot, and leaves out repeats' pieces at its ends. Its first and last pieces are the curve's own if they aren't cut.
+- However near a knot a cut is, the handles at that knot keep their directions to about a tenth of a degree, at any tension. This too can fail under about 1e-308.
+- `between` finds the first exit and the last entry, however brief, and refuses no good node.

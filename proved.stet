@@ -1,5 +1,6 @@
 // The laws that compare two calls. This file has no "pub module" line, so users can't import it.
-import ./hobby { Knot, open_curve }
+import ./hobby { Knot, MeasuredCurve, open_curve }
+import ./measure/curve
 import ./solver/path
 
 // Two paths agree up to and including a pinned knot. Whatever follows it in each, their pieces up
@@ -31,4 +32,28 @@ pub proof fn earlier_edits_stop_at_a_pin(knots: [Knot], pin: Size, edited: [Knot
 
   path.section_stands_alone(knots, pin, knots.size - 1, knots[pin..])
   path.section_stands_alone(edited, moved, edited.size - 1, knots[pin..])
+}
+
+// Two open curves have the same pieces up to a knot, as they do after an edit that follows a pin.
+// Then they have the same distances up to that knot, and the same spots and parts short of it.
+pub proof fn later_pieces_change_nothing_earlier(
+  drawn: MeasuredCurve,
+  edited: MeasuredCurve,
+  knot: Size,
+  from: F64,
+  to: F64,
+) {
+  require curve.agree_up_to(drawn, edited, knot), from.is_finite(), from <= to
+
+  claim identical(drawn.knot_distances()[..knot + 1], edited.knot_distances()[..knot + 1])
+  claim if max(to, 0.0) < drawn.knot_distances()[knot] {
+    identical(drawn.spot(to), edited.spot(to))
+      and identical(drawn.part(from, to), edited.part(from, to))
+  }
+
+  curve.same_distances(drawn, edited, knot)
+  if max(to, 0.0) < drawn.knot_distances()[knot] {
+    curve.same_spot(drawn, edited, knot, to)
+    curve.same_part(drawn, edited, knot, from, to)
+  }
 }

@@ -1,6 +1,6 @@
 // A curve whose knots' distances are known.
 
-part terms
+part locality, terms
 
 import ../hobby { MeasureProblem, Node, Piece, Spot, is_chain }
 import ../solver/plane { resolution }
@@ -12,6 +12,7 @@ import ./node { check_node, contains, exit_from }
 pub type MeasuredCurve { pieces: List<Piece>, distances: List<F64>, is_closed: Bool }
   where distances.size == pieces.size + 1
   claim is_chain(@pieces, @is_closed) and rises_along(@distances, @pieces)
+  claim are_tallied(@distances, @pieces)
 
 pub fn measure(take pieces: List<Piece>, is_closed: Bool) -> MeasuredCurve fails MeasureProblem {
   claim if is_chain(old pieces, is_closed) { succeeds or fails :too_long } else { fails }
@@ -282,28 +283,32 @@ fn check_pieces(pieces: [Piece], is_closed: Bool) fails MeasureProblem {
 // Each distance depends only on the pieces before it, so an edit after a pin can't reach it.
 fn distances_along(pieces: [Piece]) -> List<F64> fails MeasureProblem {
   claim (succeeds and rises_along(result, pieces)) or fails :too_long
+  claim if succeeds { are_tallied(result, pieces) }
 
-  var distances: List<F64> = [0.0], distance = 0.0
-
-  // What rounding has left out so far. It's added to the next piece, so that it can't build up.
-  var carry = 0.0
+  var distances: List<F64> = [0.0], tally = Tally {}
   for at, piece in pieces {
-    invariant rises_along(distances, pieces[..at]) and identical(distance, distances[at])
+    invariant rises_along(distances, pieces[..at]) and identical(tally.distance, distances[at])
+    invariant identical(tally, tally_of(pieces[..at])) and are_tallied(distances, pieces)
 
-    if not is_dot(piece) {
-      owed = length_of(piece) + carry
-
-      // However short the piece is, its two knots get distances of their own.
-      next = max(distance + owed, distance.nextafter(F64.infinity()))
-      if not next.is_finite() { fail :too_long }
-      carry = owed - (next - distance)
-      distance = next
-    }
-
-    distances.push(distance)
+    tally = tally.after(piece)
+    if not tally.distance.is_finite() { fail :too_long }
+    distances.push(tally.distance)
   }
 
   distances
+}
+
+// `carry` is what rounding has left out of the distance. It's added to the next piece, so that it
+// can't build up.
+type Tally { distance: F64 = 0.0, carry: F64 = 0.0 }
+
+fn Tally.after(self, piece: Piece) -> Tally {
+  if is_dot(piece) { return self }
+  owed = length_of(piece) + @carry
+
+  // However short the piece is, its two knots get distances of their own.
+  distance = max(@distance + owed, @distance.nextafter(F64.infinity()))
+  Tally { distance, carry: owed - (distance - @distance) }
 }
 
 // A straight piece gets its chord's length, so that a line that's 50 long isn't 49.99999999999999.
