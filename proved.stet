@@ -51,7 +51,6 @@ pub proof fn later_pieces_change_nothing_earlier(
       and identical(drawn.part(from, to), edited.part(from, to))
   }
 
-  curve.same_distances(drawn, edited, knot)
   if max(to, 0.0) < drawn.knot_distances()[knot] {
     curve.same_spot(drawn, edited, knot, to)
     curve.same_part(drawn, edited, knot, from, to)

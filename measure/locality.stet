@@ -24,10 +24,6 @@ pub proof fn same_distances(a: MeasuredCurve, b: MeasuredCurve, knot: Size) {
   require agree_up_to(a, b, knot)
 
   claim identical(a.distances[..knot + 1], b.distances[..knot + 1])
-
-  prove every at in 0..=knot { identical(a.distances[at], b.distances[at]) } by {
-    prove identical(a.pieces[..at], b.pieces[..at])
-  }
 }
 
 proof fn same_place(a: MeasuredCurve, b: MeasuredCurve, knot: Size, distance: F64) {
