@@ -1,6 +1,4 @@
 // Where a piece leaves a node.
-import arrays
-
 import ../hobby { MeasureProblem, Node, Piece }
 import ../solver/plane { Point }
 import ./bezier { controls_of }
@@ -45,11 +43,12 @@ pub fn exit_from(node: Node, piece: Piece) -> F64? {
 }
 
 fn exit_from_box(controls: [Point; 4], least: Point, greatest: Point) -> F64? {
+  [a, b, c, d] = controls
   exits = [
-    exit_over(arrays.map(controls, point => point.x), greatest.x),
-    exit_over(arrays.map(controls, point => point.y), greatest.y),
-    exit_over(arrays.map(controls, point => -point.x), -least.x),
-    exit_over(arrays.map(controls, point => -point.y), -least.y),
+    exit_over([a.x, b.x, c.x, d.x], greatest.x),
+    exit_over([a.y, b.y, c.y, d.y], greatest.y),
+    exit_over([-a.x, -b.x, -c.x, -d.x], -least.x),
+    exit_over([-a.y, -b.y, -c.y, -d.y], -least.y),
   ]
 
   exits.filter_map(exit => exit).min_by(t => t)
@@ -57,17 +56,30 @@ fn exit_from_box(controls: [Point; 4], least: Point, greatest: Point) -> F64? {
 
 // Returns where one coordinate of a piece first goes above an edge.
 fn exit_over(controls: [F64; 4], edge: F64) -> F64? {
-  scale = scale_for(largest_of(arrays.map(controls, control => control - edge)))
-  [a, b, c, d] = arrays.map(controls, control => scaled_gap(edge, control, scale))
-  excess = Polynomial { coefficients: [a, b, c, d, 0.0, 0.0, 0.0], degree: 3 }
-  excess.first_rise(rounding * (largest_of(controls) * scale))
+  var largest = 0.0, furthest = 0.0
+  for control in controls {
+    largest = max(largest, control.abs())
+    furthest = max(furthest, (control - edge).abs())
+  }
+
+  scale = scale_for(furthest)
+  var coefficients = [0.0; 7]
+  for at, control in controls { coefficients[at] = scaled_gap(edge, control, scale) }
+  Polynomial { coefficients, degree: 3 }.first_rise(rounding * (largest * scale))
 }
 
 fn exit_from_circle(controls: [Point; 4], center: Point, radius: F64) -> F64? {
-  offsets = arrays.map(controls, point => (point - center).max_abs_component())
-  scale = scale_for(largest_of(offsets))
-  [a, b, c, d] = arrays.map(controls, point => scaled_step(center, point, scale))
-  squared_distance = [
+  var furthest = 0.0, offsets = controls
+  for point in controls {
+    furthest = max(furthest, (point - center).max_abs_component())
+  }
+
+  scale = scale_for(furthest)
+  for edit offset in offsets { offset = scaled_step(center, offset, scale) }
+
+  // This is the squared distance from the center, and then that less the squared radius.
+  [a, b, c, d] = offsets
+  var coefficients = [
     a.dot(a),
     a.dot(b),
     (2.0 * a.dot(c) + 3.0 * b.dot(b)) / 5.0,
@@ -79,10 +91,6 @@ fn exit_from_circle(controls: [Point; 4], center: Point, radius: F64) -> F64? {
 
   reach = radius * scale
   margin = rounding * (center.max_abs_component() * scale + reach)
-  coefficients = arrays.map(squared_distance, square => square - reach * reach)
+  for edit coefficient in coefficients { coefficient -= reach * reach }
   Polynomial { coefficients, degree: 6 }.first_rise(margin * (2.0 * reach + margin))
-}
-
-fn largest_of(numbers: [F64; 4]) -> F64 {
-  max(max(numbers[0].abs(), numbers[1].abs()), max(numbers[2].abs(), numbers[3].abs()))
 }
