@@ -1,25 +1,29 @@
 # Notes
 
 ## Open questions about the spec
-None.
+1. Should a straight mark beat a pin at one of its ends that points another way? The stretch can't be straight and keep rule 3, so today the pin wins, and the stretch bends to meet it. For a line with a chosen direction beyond it, give the point twice and pin the outer copy.
+2. Should two straight stretches that meet at an angle make a corner by themselves? They can't both be straight and keep rule 2, so today the second bends to flow out of the first. For two lines, make the knot between them a corner.
 
 ## Rules that must always hold
 1. The curve goes through my points: each is an endpoint, unchanged and in order, with exactly one piece between consecutive points, even where they count as a repeat.
 2. The curve has no kink that I didn't ask for: directions match on both sides of a point, unless it's a corner or a repeat, however short its pieces are.
 3. Where I pin a direction, each piece at that knot goes that way, unless it's a repeat's.
 4. On an open path, an edit on one side of a pinned direction changes nothing on the other side.
-5. The curve is Hobby's: the bending is balanced on either side of each point that I left free.
+5. The curve is Hobby's: the bending is balanced on either side of each point that I left free. The ends of a stretch that's marked straight aren't free.
 6. I never get a NaN or an infinity. Drawing refuses an invalid knot with the reason, and a curve in which a handle or a distance is too large for a float, and nothing else. Measuring refuses only what README.md lists.
 7. A part lies on the curve that it came from, and has no kink that the curve didn't have, however near a knot I cut.
 8. On an open path, edits after a pin change no distance, spot or part short of that pin, bit for bit.
+9. A stretch that I mark straight is a line, and the curve flows into it and out of it as if I'd pinned the line's direction there. It gives way only to rules 2 and 3, as the open questions say.
 
-Rules 2, 3 and 7 stop at a piece whose coordinates are all under about 1e-308, and so does the accuracy of its length and spots. Floats there are 5e-324 apart, so if it's also very short or very tight, rounding can turn its handles or put them on its points: (-5e-324, 0), (0, 0), (0, 5e-324) has a right angle, yet no repeat.
+Rules 2, 3, 7 and 9 stop at a piece whose coordinates are all under about 1e-308, and so does the accuracy of its length and spots. Floats there are 5e-324 apart, so if it's also very short or very tight, rounding can turn its handles or put them on its points: (-5e-324, 0), (0, 0), (0, 5e-324) has a right angle, yet no repeat.
 
 ## Other rules
 - No knots give no pieces. An open path of one point gives one piece that stays there.
 - A closed path that ends on its first point has a repeat there.
 - A knot is smooth, pinned or a corner, and the last of `pinned` and `corner` to be called wins.
 - A stretch has one tension, for both of its ends. The tension on an open path's last knot has no effect, but has to be valid.
+- A straight mark gives way only at the end where it has to. At its other end, the stretch still goes in its line's direction, and steers the curve beyond. So in a row of marked stretches with no corners, each starts in the direction of the line before it, and ends in that of its own.
+- A pinned knot's straight mark belongs to the side after the pin, as its tension does.
 - At a free end or a corner, the curve bends as much as at the next knot (METAFONT's curl of 1). A stretch that's free at both ends is a straight line.
 - Two consecutive points are a repeat if they're equal, or if their x's and their y's each differ by less than 1e-12 times the largest of their four coordinates, ignoring signs. That's worked out in floats, so rounding decides a gap that's right at the limit.
 - A pin on one copy of a repeat steers only that copy's side, and never passes to another copy.
