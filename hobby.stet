@@ -7,6 +7,7 @@ import ./measure/curve
 import ./solver/path
 import ./solver/plane
 import ./solver/rounding { trig_is_accurate }
+import ./solver/straight
 
 must not panic
 
@@ -34,10 +35,14 @@ pub data Knot {
   // This is for the stretch from this knot to the next. The higher it is, the closer that stretch
   // stays to a straight line.
   tension: F64 = 1.0,
+
+  // This is for that stretch too.
+  is_straight: Bool = false,
 }
 
 pub fn Knot.new(x: F64, y: F64) -> Knot {
   claim identical(result.point, Point { x, y }) and result.join is :smooth and result.tension == 1.0
+  claim not result.is_straight
 
   Knot { point: Point { x, y } }
 }
@@ -46,6 +51,7 @@ pub fn Knot.new(x: F64, y: F64) -> Knot {
 pub fn Knot.pinned(self, dx: F64, dy: F64) -> Knot {
   claim result.join is :pinned(vector) and identical(vector, Point { x: dx, y: dy })
   claim identical(result.point, @point) and identical(result.tension, @tension)
+  claim result.is_straight == @is_straight
 
   Knot { ..self, join: :pinned(Point { x: dx, y: dy }) }
 }
@@ -54,6 +60,7 @@ pub fn Knot.pinned(self, dx: F64, dy: F64) -> Knot {
 pub fn Knot.corner(self) -> Knot {
   claim result.join is :corner
   claim identical(result.point, @point) and identical(result.tension, @tension)
+  claim result.is_straight == @is_straight
 
   Knot { ..self, join: :corner }
 }
@@ -62,8 +69,19 @@ pub fn Knot.corner(self) -> Knot {
 pub fn Knot.with_tension(self, tension: F64) -> Knot {
   claim identical(result.tension, tension)
   claim identical(result.point, @point) and identical(result.join, @join)
+  claim result.is_straight == @is_straight
 
   Knot { ..self, tension }
+}
+
+// Returns this knot with the stretch that follows it marked as a straight line, which the curve
+// flows into and out of. The stretch still bends to follow a pin at either end, or to flow out of a
+// marked stretch that meets it at an angle with no corner.
+pub fn Knot.straight(self) -> Knot {
+  claim result.is_straight and identical(result.tension, @tension)
+  claim identical(result.point, @point) and identical(result.join, @join)
+
+  Knot { ..self, is_straight: true }
 }
 
 // A cubic Bézier piece. It leaves `start` toward `start_handle`, and arrives at `end` from
@@ -110,7 +128,12 @@ pub fn open_curve(knots: [Knot]) -> List<Piece> fails Problem {
   }
 
   check_knots(knots)
-  pieces = path.open_pieces(knots)
+  pieces = if knots.any(knot => knot.is_straight) {
+    path.open_pieces(straight.with_pins(knots, false))
+  } else {
+    path.open_pieces(knots)
+  }
+
   check_handles(pieces)
   pieces
 }
@@ -137,7 +160,12 @@ pub fn closed_curve(knots: [Knot]) -> List<Piece> fails Problem {
   }
 
   check_knots(knots)
-  pieces = path.closed_pieces(knots)
+  pieces = if knots.any(knot => knot.is_straight) {
+    path.closed_pieces(straight.with_pins(knots, true))
+  } else {
+    path.closed_pieces(knots)
+  }
+
   check_handles(pieces)
   pieces
 }

@@ -19,6 +19,15 @@ test "a tension is kept, whether it's set before or after the join" {
   expect knot.corner().with_tension(7) == corner
 }
 
+test "a straight mark replaces nothing, and nothing that's set later removes it" {
+  knot = Knot(2, 5)
+  expect not knot.is_straight and knot.straight().straight() == Knot { ..knot, is_straight: true }
+  expect knot.straight().corner() == Knot { ..knot, join: :corner, is_straight: true }
+  expect knot.corner().straight() == knot.straight().corner()
+  expect knot.pinned(3, -4).straight() == knot.straight().pinned(3, -4)
+  expect knot.with_tension(7).straight() == knot.straight().with_tension(7)
+}
+
 test "the last join or tension to be set wins" {
   knot = Knot(2, 5)
   expect knot.pinned(1, 0).corner().join is :corner

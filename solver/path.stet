@@ -79,7 +79,7 @@ fn first_break(knots: [Knot]) -> Size? {
 }
 
 // Both knots of a repeat are breaks, so the stretch between them is always a run by itself.
-fn is_break(before: Knot, knot: Knot, after: Knot) -> Bool {
+pub fn is_break(before: Knot, knot: Knot, after: Knot) -> Bool {
   knot.join is not :smooth
     or coincide(before.point, knot.point)
     or coincide(knot.point, after.point)
@@ -97,6 +97,7 @@ fn run_pieces(run: [Knot]) -> List<Piece> {
   claim if trig_is_accurate() and is_ordinary(run) { has_clear_handles(result, run) }
 
   if run is [from, to] and coincide(from.point, to.point) { return [dot(from.point, to.point)] }
+  if run is [from, to] and from.is_straight { return [line(from, to)] }
   stretches = List.filled_by(run.size - 1, at => Stretch(run[at], run[at + 1]))
   directions = balance.run_directions(stretches, pin_of(run[0]), pin_of(run[run.size - 1]))
   List.filled_by(stretches.size, at => stretches[at].piece(directions[at], directions[at + 1]))
@@ -129,6 +130,12 @@ fn pin_of(knot: Knot) -> Direction? {
   claim if knot.is_ordinary() { balance.is_unit_pin(result) }
 
   if knot.join is :pinned(vector) { direction_of(vector) } else { none }
+}
+
+// The piece for a stretch that's marked straight. It bends only if an end is pinned another way.
+fn line(from: Knot, to: Knot) -> Piece {
+  stretch = Stretch(from, to)
+  stretch.piece(pin_of(from) else stretch.chord, pin_of(to) else stretch.chord)
 }
 
 // A repeat's piece. Its two ends may differ by rounding, and each is kept as it was given.

@@ -1,0 +1,126 @@
+// Stretches that are marked straight.
+import hobby { Knot, Piece, closed_curve, open_curve }
+
+import ./helpers { expect_handles, is_near }
+import ./tracing { expect_piece, point }
+
+fn expect_pieces(pieces: [Piece], expected: [[(F64, F64); 4]]) {
+  expect pieces.size == expected.size
+  for at, points in expected { expect_piece(pieces[at], points) }
+}
+
+test "the curve flows into a line and out of it, and a tension moves only the line's handles" {
+  (marked, near, far) = each(
+    (Knot(40, 30).straight(), 73.3333, 106.6667),
+    (Knot(40, 30).straight().with_tension(2), 56.6667, 123.3333),
+    (Knot(40, 30).with_tension(2).straight(), 56.6667, 123.3333),
+  )
+
+  expect_pieces(open_curve([Knot(0, 0), marked, Knot(140, 30), Knot(200, 90)]), [
+    [(0.0, 0.0), (5.1852, 17.7778), (21.4815, 30.0), (40.0, 30.0)],
+    [(40.0, 30.0), (near, 30.0), (far, 30.0), (140.0, 30.0)],
+    [(140.0, 30.0), (173.1371, 30.0), (200.0, 56.8629), (200.0, 90.0)],
+  ])
+}
+
+test "a racetrack has straight sides, and is measured like any other curve" {
+  pieces =
+    closed_curve([Knot(0, 0).straight(), Knot(100, 0), Knot(100, 60).straight(), Knot(0, 60)])
+  expect_pieces(pieces, [
+    [(0.0, 0.0), (33.3333, 0.0), (66.6667, 0.0), (100.0, 0.0)],
+    [(100.0, 0.0), (140.0, 0.0), (140.0, 60.0), (100.0, 60.0)],
+    [(100.0, 60.0), (66.6667, 60.0), (33.3333, 60.0), (0.0, 60.0)],
+    [(0.0, 60.0), (-40.0, 60.0), (-40.0, 0.0), (0.0, 0.0)],
+  ])
+
+  track = hobby.measure_closed(pieces)
+  expect track.length().is_near(390.2989, 5e-5)
+  expect is_near(track.spot(50).point, point(50, 0), 1e-7)
+  expect track.spot(50).direction == point(1, 0)
+}
+
+test "the curve is free on the other side of a corner" {
+  marked = each(Knot(60, 50).corner().straight(), Knot(60, 50).straight().corner())
+  expect_pieces(open_curve([Knot(0, 0), Knot(20, 40), marked, Knot(120, 130), Knot(180, 130)]), [
+    [(0.0, 0.0), (0.2361, 15.6812), (7.5967, 30.4024), (20.0, 40.0)],
+    [(20.0, 40.0), (31.3479, 48.781), (45.8549, 52.4077), (60.0, 50.0)],
+    [(60.0, 50.0), (80.0, 76.6667), (100.0, 103.3333), (120.0, 130.0)],
+    [(120.0, 130.0), (135.0, 150.0), (165.0, 150.0), (180.0, 130.0)],
+  ])
+}
+
+test "and on the other side of a repeat" {
+  before = [Knot(0, 0), Knot(20, 40), Knot(60, 50)]
+  after = [Knot(120, 130), Knot(180, 130), Knot(200, 90)]
+  pieces = open_curve(before + [Knot(60, 50).straight(), Knot(120, 130)] + after)
+  expect pieces[..2] == open_curve(before) and pieces[5..] == open_curve(after)
+  expect pieces[3..4] == open_curve([Knot(60, 50), Knot(120, 130)])
+}
+
+test "the last knot's mark is for the stretch that closes a loop, and does nothing otherwise" {
+  others = [Knot(0, 0), Knot(-20, 50), Knot(60, 80)]
+  expect_pieces(closed_curve(others + [Knot(90, 0).straight()]), [
+    [(0.0, 0.0), (-21.5845, 0.0), (-32.7138, 27.1436), (-20.0, 50.0)],
+    [(-20.0, 50.0), (-5.0547, 76.8683), (28.5498, 83.803), (60.0, 80.0)],
+    [(60.0, 80.0), (129.7415, 71.5669), (124.4893, 0.0), (90.0, 0.0)],
+    [(90.0, 0.0), (60.0, 0.0), (30.0, 0.0), (0.0, 0.0)],
+  ])
+
+  expect open_curve(others + [Knot(90, 0).straight()]) == open_curve(others + [Knot(90, 0)])
+}
+
+test "an open path may start with a line" {
+  expect_pieces(open_curve([Knot(0, 0).straight(), Knot(90, 0), Knot(130, 40), Knot(90, 100)]), [
+    [(0.0, 0.0), (30.0, 0.0), (60.0, 0.0), (90.0, 0.0)],
+    [(90.0, 0.0), (111.2584, 0.0), (127.4516, 18.2064), (130.0, 40.0)],
+    [(130.0, 40.0), (133.1689, 67.0992), (116.2335, 92.5023), (90.0, 100.0)],
+  ])
+}
+
+test "a mark on a repeat's own stretch does nothing, whether or not its points are equal" {
+  rest = [Knot(each(30.0, 30.000000000001), 40), Knot(90, 40), Knot(120, 0)]
+  pieces = open_curve([Knot(0, 0), Knot(30, 40).straight()] + rest)
+  expect pieces.size == 4 and pieces == open_curve([Knot(0, 0), Knot(30, 40)] + rest)
+}
+
+expect open_curve([Knot(2, 5).straight()]) == open_curve([Knot(2, 5)])
+expect closed_curve([Knot(2, 5).straight()]) == closed_curve([Knot(2, 5)])
+
+test "a pin at either end wins there, and the other end still goes along the line" {
+  (first, from, to, last) = (Knot(0, 0), Knot(40, 30), Knot(140, 30), Knot(200, 90))
+  expect open_curve([first, from.straight().pinned(1, 1), to, last])
+    == open_curve([first, from.pinned(1, 1), to.pinned(1, 0), last])
+  expect open_curve([first, from.straight(), to.pinned(1, 1), last])
+    == open_curve([first, from.pinned(1, 0), to.pinned(1, 1), last])
+}
+
+test "a pin along the line changes nothing" {
+  (first, from, to, last) = (Knot(0, 0), Knot(40, 30).straight(), Knot(140, 80), Knot(200, 90))
+  expect open_curve([first, each(from, from.pinned(2, 1)), each(to, to.pinned(2, 1)), last])
+    == open_curve([first, from, to, last])
+}
+
+test "a pin on the outer copy of a repeat leaves the line straight" {
+  pieces = open_curve([Knot(0, 0).straight(), Knot(3, 0), Knot(3, 0).pinned(0, 1), Knot(6, 0)])
+  expect_handles(pieces, [[1.0, 0.0, 2.0, 0.0], [3.0, 0.0, 3.0, 0.0], [3.0, 2.0, 6.0, 2.0]], 1e-14)
+}
+
+test "where two marked stretches meet at an angle, the second bends to flow out of the first" {
+  pieces = open_curve([Knot(0, 0).straight(), Knot(3, 0).straight(), Knot(3, 3), Knot(0, 6)])
+  expect pieces
+    == open_curve([Knot(0, 0), Knot(3, 0).pinned(1, 0), Knot(3, 3).pinned(0, 1), Knot(0, 6)])
+}
+
+test "both are straight if they're in line, or meet at a corner" {
+  in_line = open_curve([Knot(0, 0).straight(), Knot(3, 3).straight(), Knot(9, 9), Knot(9, 0)])
+  expect_handles(in_line[..2], [[1.0, 1.0, 2.0, 2.0], [5.0, 5.0, 7.0, 7.0]], 1e-14)
+
+  bent = open_curve([Knot(0, 0).straight(), Knot(3, 0).straight().corner(), Knot(3, 3), Knot(0, 6)])
+  expect_handles(bent[..2], [[1.0, 0.0, 2.0, 0.0], [3.0, 1.0, 3.0, 2.0]], 1e-14)
+}
+
+test "a line that's too long for a float is refused as an overflow, and not as a bad pin" {
+  knots = [Knot(-1e308, 1e300), Knot(-1e308, 0).straight(), Knot(1e308, 0), Knot(1e308, 1e300)]
+  expect open_curve(knots) fails :overflow
+  expect closed_curve(knots) fails :overflow
+}
