@@ -127,8 +127,8 @@ pub fn open_curve(knots: [Knot]) -> List<Piece> fails Problem {
     succeeds and has_clear_handles(result, knots)
   }
 
-  check_knots(knots)
-  pieces = if knots.any(knot => knot.is_straight) {
+  has_marks = check_knots(knots)
+  pieces = if has_marks {
     path.open_pieces(straight.with_pins(knots, false))
   } else {
     path.open_pieces(knots)
@@ -159,8 +159,8 @@ pub fn closed_curve(knots: [Knot]) -> List<Piece> fails Problem {
     succeeds and has_clear_handles(result, knots)
   }
 
-  check_knots(knots)
-  pieces = if knots.any(knot => knot.is_straight) {
+  has_marks = check_knots(knots)
+  pieces = if has_marks {
     path.closed_pieces(straight.with_pins(knots, true))
   } else {
     path.closed_pieces(knots)
@@ -170,7 +170,9 @@ pub fn closed_curve(knots: [Knot]) -> List<Piece> fails Problem {
   pieces
 }
 
-fn check_knots(knots: [Knot]) fails Problem {
+// Returns whether any knot is marked straight, which saves a long path another pass through memory.
+fn check_knots(knots: [Knot]) -> Bool fails Problem {
+  var has_marks = false
   for at, knot in knots {
     if not knot.point.is_finite() { fail :bad_point(at) }
     if knot.join is :pinned(vector) and (not vector.is_finite() or vector == Point.zero()) {
@@ -178,7 +180,10 @@ fn check_knots(knots: [Knot]) fails Problem {
     }
 
     if not (knot.tension.is_finite() and knot.tension >= min_tension) { fail :bad_tension(at) }
+    has_marks = has_marks or knot.is_straight
   }
+
+  has_marks
 }
 
 fn check_handles(pieces: [Piece]) fails Problem {
