@@ -22,9 +22,9 @@ pub fn expect_handles(pieces: [Piece], expected: [[F64; 4]], tolerance: F64) {
 }
 
 // A generated knot. It's on a small grid, so that repeats, U-turns and points in a row are common.
-pub data Mark { x: i8, y: i8, style: Style, pin: (i8, i8), tension: u8 }
+pub data Mark { x: i8, y: i8, style: Style, pin: (i8, i8), tension: u8, stretch: Style }
 
-// Most marks are smooth, so that long runs are common too.
+// Most marks are smooth, and most stretches aren't straight, so that long runs are common too.
 pub type Style = Int where 0 <= it <= 9
 
 pub type Sketch = List<Mark> where it.size <= 14
@@ -32,7 +32,8 @@ pub type Sketch = List<Mark> where it.size <= 14
 pub fn knots_of(marks: [Mark]) -> List<Knot> {
   var knots = List<Knot>()
   for mark in marks {
-    knot = Knot(F64(mark.x), F64(mark.y)).with_tension(0.75 + F64(mark.tension) / 16.0)
+    var knot = Knot(F64(mark.x), F64(mark.y)).with_tension(0.75 + F64(mark.tension) / 16.0)
+    if mark.stretch is 2 | 7 { knot = knot.straight() }
     knots.push(match mark.style {
       3 => knot.corner()
       4 | 5 if mark.pin != (0, 0) => knot.pinned(F64(mark.pin.0), F64(mark.pin.1))

@@ -16,6 +16,8 @@ fn Model.knot(self, at: Int) -> Knot { @knots[at.floor_mod(@knots.size)] }
 fn Model.chord(self, at: Int) -> Point { @knot(at + 1).point - @knot(at).point }
 fn Model.is_dot(self, at: Int) -> Bool { is_repeat(@knot(at).point, @knot(at + 1).point) }
 
+fn Model.is_line(self, at: Int) -> Bool { @knot(at).is_straight and not @is_dot(at) }
+
 // These are the columns of a piece's two angles with its chord.
 fn Model.theta(self, at: Int) -> Int { 2 * at.floor_mod(@count()) }
 fn Model.phi(self, at: Int) -> Int { @theta(at) + 1 }
@@ -52,6 +54,11 @@ fn fixed(column: Int, total: F64) -> Equation { Equation { terms: [(column, 1.0)
 fn Model.start_equation(self, at: Int) -> Equation {
   if @is_dot(at) or (@is_free(at) and @is_free(at + 1)) { return fixed(@theta(at), 0.0) }
   if @knot(at).join is :pinned(pin) { return fixed(@theta(at), turn(@chord(at), pin)) }
+  if @is_line(at - 1) and not @is_free(at) {
+    return fixed(@theta(at), turn(@chord(at), @chord(at - 1)))
+  }
+
+  if @is_line(at) { return fixed(@theta(at), 0.0) }
   if @is_free(at) {
     return equal(@curvature(at, @theta(at)), @curvature(at, @phi(at)))
   }
@@ -65,6 +72,11 @@ fn Model.start_equation(self, at: Int) -> Equation {
 fn Model.end_equation(self, at: Int) -> Equation {
   if @is_dot(at) { return fixed(@phi(at), 0.0) }
   if @knot(at + 1).join is :pinned(pin) { return fixed(@phi(at), -turn(@chord(at), pin)) }
+  if @is_line(at) { return fixed(@phi(at), 0.0) }
+  if @is_line(at + 1) and not @is_free(at + 1) {
+    return fixed(@phi(at), -turn(@chord(at), @chord(at + 1)))
+  }
+
   other = if @is_free(at + 1) { at } else { at + 1 }
   equal(@curvature(at, @phi(at)), @curvature(other, @theta(other)))
 }
@@ -138,7 +150,8 @@ test "the curve is the one that the model finds" (sketch: Sketch, is_closed: Boo
 }
 
 test "so is a curve that has no pins or corners" (sketch: Sketch, is_closed: Bool) {
-  knots = knots_of(sketch.map(mark => helpers.Mark { ..mark, style: 0 }))
+  marked = knots_of(sketch.map(mark => helpers.Mark { ..mark, style: 0 }))
+  knots = each(marked, marked.map(knot => Knot { ..knot, is_straight: false }))
   expect_handles(curve(knots, is_closed), Model { knots, is_closed }.handles(), 1e-9)
 }
 
@@ -192,6 +205,20 @@ test "every path of four knots from a few points and joins matches the model" {
   is_closed = each(false, true)
   for code in 0..choices.size.pow(4) {
     knots = List.filled_by(4, at => choices[code / choices.size.pow(at) % choices.size])
+    expect_handles(curve(knots, is_closed), Model { knots, is_closed }.handles(), 1e-9)
+  }
+}
+
+test "so does every path of four knots from a few points and joins, with any of them straight" {
+  points = [Knot(0, 0), Knot(2, 0), Knot(3, 0), Knot(1, 2), Knot(2.000000000001, 0)]
+  choices = points[..] + [Knot(2, 0).pinned(-1, 0), Knot(1, 2).pinned(1, 2), Knot(2, 0).corner()]
+  (is_closed, marks) = (each(false, true), each(1..16))
+  for code in 0..choices.size.pow(4) {
+    knots = List.filled_by(4, at => {
+      knot = choices[code / choices.size.pow(at) % choices.size]
+      if (marks >> at) % 2 == 1 { knot.straight() } else { knot }
+    })
+
     expect_handles(curve(knots, is_closed), Model { knots, is_closed }.handles(), 1e-9)
   }
 }

@@ -52,6 +52,23 @@ test "the curve goes the way that it's pinned" (sketch: Sketch, is_closed: Bool)
   expect_pins_followed(knots_of(sketch), is_closed, 1e-11)
 }
 
+test "a marked stretch has the piece that it has between two corners, unless a rule bends it" (
+  sketch: Sketch,
+  is_closed: Bool,
+) {
+  knots = knots_of(sketch)
+  pieces = curve(knots, is_closed)
+  for at, piece in pieces {
+    (from, to) = (knots[at], knots[(at + 1) % knots.size])
+    if not from.is_straight or from.join is :pinned(_) or to.join is :pinned(_) { continue }
+
+    before = (at - 1).floor_mod(knots.size)
+    follows_a_mark = (at > 0 or is_closed) and knots[before].is_straight
+    if follows_a_mark and from.join is :smooth and not is_dot(pieces[before]) { continue }
+    expect [piece] == hobby.open_curve([Knot { ..from, is_straight: false }.corner(), to.corner()])
+  }
+}
+
 type Doublings = Int where 0 <= it <= 60
 
 test "no tension makes a kink or loses a pin, at any size or place" (
@@ -174,8 +191,9 @@ test "no edit reaches past a pin" (left: Sketch, mark: Mark, right: Sketch, edit
   if pin[0].join is not :pinned(_) { return }
 
   pieces = hobby.open_curve(before + pin + after)
+  is_straight = each(false, true)
   for tension in [pin[0].tension, 0.75, 1e6] {
-    redrawn = hobby.open_curve(before + [pin[0].with_tension(tension)] + other)
+    redrawn = hobby.open_curve(before + [Knot { ..pin[0], tension, is_straight }] + other)
     expect redrawn[..before.size] == pieces[..before.size]
   }
 
@@ -226,7 +244,7 @@ fn pinned_piece(end: Point, pins: [Point], tension: F64) -> Piece {
 }
 
 // Any floats at all, from their bits.
-type RawKnot { x: u64, y: u64, pin: (u64, u64)?, tension: u64 }
+type RawKnot { x: u64, y: u64, pin: (u64, u64)?, tension: u64, is_straight: Bool }
 
 test "valid knots within 1e307 of zero are never refused" (raw: List<RawKnot>, is_closed: Bool) {
   var knots = List<Knot>()
@@ -241,7 +259,7 @@ test "valid knots within 1e307 of zero are never refused" (raw: List<RawKnot>, i
       if pin.is_finite() and pin != Point.zero() { knot = knot.pinned(pin.x, pin.y) }
     }
 
-    knots.push(knot)
+    knots.push(if item.is_straight { knot.straight() } else { knot })
   }
 
   expect curve(knots, is_closed).all(p => p.start_handle.is_finite() and p.end_handle.is_finite())
