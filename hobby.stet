@@ -128,11 +128,7 @@ pub fn open_curve(knots: [Knot]) -> List<Piece> fails Problem {
   }
 
   has_marks = check_knots(knots)
-  pieces = if has_marks {
-    path.open_pieces(straight.with_pins(knots, false))
-  } else {
-    path.open_pieces(knots)
-  }
+  pieces = if has_marks { straight.open_pieces(knots) } else { path.open_pieces(knots) }
 
   check_handles(pieces)
   pieces
@@ -160,11 +156,7 @@ pub fn closed_curve(knots: [Knot]) -> List<Piece> fails Problem {
   }
 
   has_marks = check_knots(knots)
-  pieces = if has_marks {
-    path.closed_pieces(straight.with_pins(knots, true))
-  } else {
-    path.closed_pieces(knots)
-  }
+  pieces = if has_marks { straight.closed_pieces(knots) } else { path.closed_pieces(knots) }
 
   check_handles(pieces)
   pieces
@@ -172,6 +164,8 @@ pub fn closed_curve(knots: [Knot]) -> List<Piece> fails Problem {
 
 // Returns whether any knot is marked straight, which saves a long path another pass through memory.
 fn check_knots(knots: [Knot]) -> Bool fails Problem {
+  claim if succeeds { result == knots.any(knot => knot.is_straight) }
+
   var has_marks = false
   for at, knot in knots {
     if not knot.point.is_finite() { fail :bad_point(at) }
@@ -368,13 +362,14 @@ pub spec fn is_ordinary(knots: [Knot]) -> Bool {
   }
 }
 
-// The knot is valid, and none of its numbers is near the ends of the range of floats.
+// The knot is valid, and none of its numbers is near the ends of the range of floats. A pin may be
+// the step between two such knots.
 pub spec fn Knot.is_ordinary(self) -> Bool {
   @point.x.abs() <= 1e20
     and @point.y.abs() <= 1e20
     and 0.75 <= @tension <= 1e20
     and if @join is :pinned(v) {
-      v.x.abs() <= 1e20 and v.y.abs() <= 1e20 and (v.x.abs() >= 1e-20 or v.y.abs() >= 1e-20)
+      v.x.abs() <= 3e20 and v.y.abs() <= 3e20 and (v.x.abs() >= 1e-20 or v.y.abs() >= 1e-20)
     }
 }
 

@@ -1,10 +1,10 @@
 // The laws that compare two calls. This file has no "pub module" line, so users can't import it.
 import ./hobby { Knot, MeasuredCurve, open_curve }
 import ./measure/curve
-import ./solver/path
+import ./solver/straight
 
 // Two paths agree up to and including a pinned knot. Whatever follows it in each, their pieces up
-// to that knot are the same, bit for bit. Its tension counts as part of what follows.
+// to that knot are the same, bit for bit. Its tension and mark count as part of what follows.
 pub proof fn later_edits_stop_at_a_pin(knots: [Knot], edited: [Knot], pin: Size) {
   require pin < knots.size, pin < edited.size, knots[pin].join is :pinned(_)
   require identical(knots[..pin], edited[..pin])
@@ -15,9 +15,11 @@ pub proof fn later_edits_stop_at_a_pin(knots: [Knot], edited: [Knot], pin: Size)
     if open_curve(edited) returns redrawn { identical(pieces[..pin], redrawn[..pin]) }
   }
 
+  straight.unmarked_needs_no_pins(knots)
+  straight.unmarked_needs_no_pins(edited)
   if pin > 0 {
-    path.section_stands_alone(knots, 0, pin, knots[..pin + 1])
-    path.section_stands_alone(edited, 0, pin, knots[..pin + 1])
+    straight.section_stands_alone(knots, 0, pin, knots[..pin + 1])
+    straight.section_stands_alone(edited, 0, pin, knots[..pin + 1])
   }
 }
 
@@ -30,8 +32,10 @@ pub proof fn earlier_edits_stop_at_a_pin(knots: [Knot], pin: Size, edited: [Knot
     if open_curve(edited) returns redrawn { identical(pieces[pin..], redrawn[moved..]) }
   }
 
-  path.section_stands_alone(knots, pin, knots.size - 1, knots[pin..])
-  path.section_stands_alone(edited, moved, edited.size - 1, knots[pin..])
+  straight.unmarked_needs_no_pins(knots)
+  straight.unmarked_needs_no_pins(edited)
+  straight.section_stands_alone(knots, pin, knots.size - 1, knots[pin..])
+  straight.section_stands_alone(edited, moved, edited.size - 1, knots[pin..])
 }
 
 // Two open curves have the same pieces up to a knot, as they do after an edit that follows a pin.

@@ -46,12 +46,13 @@ spec fn run_end(knots: [Knot], at: Int) -> Int {
   if is_boundary(knots, at + 1) { at + 1 } else { run_end(knots, at + 1) }
 }
 
-// Two open paths differ at most in the last knot's tension, which belongs to no stretch.
+// Two open paths differ at most in the last knot's tension and mark, which belong to no stretch.
 pub spec fn are_alike(a: [Knot], b: [Knot]) -> Bool {
   a.size == b.size and every at, knot in a {
     identical(knot.point, b[at].point)
       and identical(knot.join, b[at].join)
-      and (at == a.size - 1 or identical(knot.tension, b[at].tension))
+      and (at == a.size - 1
+        or (identical(knot.tension, b[at].tension) and knot.is_straight == b[at].is_straight))
   }
 }
 
