@@ -121,6 +121,7 @@ pub fn open_curve(knots: [Knot]) -> List<Piece> fails Problem {
     has_no_stray_kink(result, knots) and follows_pins(result, knots)
   }
 
+  claim if succeeds { follows_marks(result, knots, false) }
   claim if knots.all(knot => knot.is_valid()) { succeeds or fails :overflow } else { fails }
   claim if first_invalid(knots) is some(at) { fails problem and problem.blames(knots[at], at) }
   claim if trig_is_accurate() and is_ordinary(knots) {
@@ -149,6 +150,7 @@ pub fn closed_curve(knots: [Knot]) -> List<Piece> fails Problem {
     flows_through(result[knots.size - 1], knots[0], result[0])
   }
 
+  claim if succeeds { follows_marks(result, knots, true) }
   claim if knots.all(knot => knot.is_valid()) { succeeds or fails :overflow } else { fails }
   claim if first_invalid(knots) is some(at) { fails problem and problem.blames(knots[at], at) }
   claim if trig_is_accurate() and is_ordinary(knots) {
@@ -339,6 +341,60 @@ pub spec fn Piece.follows(self, from: Knot, to: Knot) -> Bool {
       and (if to.join is :pinned(vector) { @arrives_along(plane.direction_of(vector)) })
   }
 }
+
+// A marked stretch goes along its line at both ends, and so do the pieces that flow into it and out
+// of it. The exceptions are at a pin, and at the start of a marked stretch that flows out of
+// another.
+pub spec fn follows_marks(pieces: [Piece], knots: [Knot], is_closed: Bool) -> Bool {
+  pieces.size <= knots.size and every at, piece in pieces {
+    piece.starts_as_marked(knots, at, is_closed) and piece.ends_as_marked(knots, at, is_closed)
+  }
+}
+
+pub spec fn Piece.starts_as_marked(self, knots: [Knot], at: Int, is_closed: Bool) -> Bool {
+  require 0 <= at < knots.size
+
+  (before, from, to) = (knot_at(knots, at - 1), knots[at], knot_at(knots, at + 1))
+  if (is_closed or at > 0) and from.join is :smooth and is_line(before, from) {
+    is_repeat(from.point, to.point) or @leaves_along(heading(before, from))
+  } else {
+    if is_line(from, to) and from.join is not :pinned(_) { @leaves_along(heading(from, to)) }
+  }
+}
+
+pub spec fn Piece.ends_as_marked(self, knots: [Knot], at: Int, is_closed: Bool) -> Bool {
+  require 0 <= at < knots.size
+
+  (from, to, after) = (knots[at], knot_at(knots, at + 1), knot_at(knots, at + 2))
+  if is_line(from, to) {
+    if to.join is not :pinned(_) { @arrives_along(heading(from, to)) }
+  } else if (is_closed or at + 2 < knots.size) and to.join is :smooth and is_line(to, after) {
+    is_repeat(from.point, to.point) or @arrives_along(heading(to, after))
+  } else {
+    true
+  }
+}
+
+// Positions just beyond either end wrap round.
+pub spec fn knot_at(knots: [Knot], at: Int) -> Knot {
+  require knots.size > 0, -1 <= at <= knots.size + 1
+
+  knots[
+    if at < 0 {
+      knots.size - 1
+    } else if at < knots.size {
+      at
+    } else {
+      min(at - knots.size, knots.size - 1)
+    }
+  ]
+}
+
+pub spec fn is_line(from: Knot, to: Knot) -> Bool {
+  from.is_straight and not is_repeat(from.point, to.point)
+}
+
+pub spec fn heading(from: Knot, to: Knot) -> Point { plane.direction_of(to.point - from.point) }
 
 // The first handle is some distance ahead of the start in this direction, rounded as floats are.
 pub spec fn Piece.leaves_along(self, direction: Point) -> Bool {

@@ -2,7 +2,7 @@
 part of path
 
 // Whether a run of an open path starts or ends at this position.
-spec fn is_boundary(knots: [Knot], at: Int) -> Bool {
+pub spec fn is_boundary(knots: [Knot], at: Int) -> Bool {
   0 <= at < knots.size
     and (at == 0 or at == knots.size - 1 or is_break(knots[at - 1], knots[at], knots[at + 1]))
 }

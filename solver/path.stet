@@ -5,7 +5,7 @@ part locality
 
 import ../hobby {
   Knot, Piece, flows_through, follows_pins, has_clear_handles, has_no_stray_kink, is_ordinary,
-  is_repeat, joins_up,
+  heading, is_line, is_repeat, joins_up, knot_at,
 }
 import ./balance
 import ./plane { Direction, Point, coincide, direction_of }
@@ -18,6 +18,12 @@ pub fn open_pieces(knots: [Knot]) -> List<Piece> {
   claim joins_up(result, knots)
   claim has_no_stray_kink(result, knots) and follows_pins(result, knots)
   claim draws_each_run(result, knots)
+  claim every at, piece in result {
+    if is_boundary(knots, at) and is_boundary(knots, at + 1) and knots.size > 1 {
+      keeps_to_line(piece, knots[at], knots[at + 1])
+    }
+  }
+
   claim if trig_is_accurate() and is_ordinary(knots) { has_clear_handles(result, knots) }
 
   if knots is [only] { return run_pieces([only, only]) }
@@ -30,6 +36,12 @@ pub fn open_pieces(knots: [Knot]) -> List<Piece> {
     // The pieces so far keep the rules that the whole curve has to.
     invariant joins_up(pieces, knots)
     invariant has_no_stray_kink(pieces, knots) and follows_pins(pieces, knots)
+
+    invariant every at, piece in pieces {
+      if is_boundary(knots, at) and is_boundary(knots, at + 1) {
+        keeps_to_line(piece, knots[at], knots[at + 1])
+      }
+    }
 
     // The run so far has no break, so none of its stretches is a repeat.
     invariant every at in start + 1..end { not is_boundary(knots, at) }
@@ -51,6 +63,12 @@ pub fn closed_pieces(knots: [Knot]) -> List<Piece> {
   claim has_no_stray_kink(result, knots) and follows_pins(result, knots)
   claim if knots.size > 0 { flows_through(result[knots.size - 1], knots[0], result[0]) }
   claim if trig_is_accurate() and is_ordinary(knots) { has_clear_handles(result, knots) }
+  claim every at, piece in result {
+    next = following(at, knots.size)
+    if breaks_ring(knots, at) and breaks_ring(knots, next) {
+      keeps_to_line(piece, knots[at], knots[next])
+    }
+  }
 
   if knots.is_empty() { return [] }
   cut = first_break(knots) else return ring_pieces(knots)
@@ -94,6 +112,7 @@ fn run_pieces(run: [Knot]) -> List<Piece> {
   claim result.size == run.size - 1 and joins_up(result, run)
   claim has_no_stray_kink(result, run)
   claim every at, piece in result { piece.follows(run[at], run[at + 1]) }
+  claim if run.size == 2 { keeps_to_line(result[0], run[0], run[1]) }
   claim if trig_is_accurate() and is_ordinary(run) { has_clear_handles(result, run) }
 
   if run is [from, to] and coincide(from.point, to.point) { return [dot(from.point, to.point)] }
@@ -141,4 +160,16 @@ fn line(from: Knot, to: Knot) -> Piece {
 // A repeat's piece. Its two ends may differ by rounding, and each is kept as it was given.
 fn dot(start: Point, end: Point) -> Piece {
   Piece { start, start_handle: start, end_handle: end, end }
+}
+
+// If the stretch is a line, its piece goes along it at each end that isn't pinned.
+pub spec fn keeps_to_line(piece: Piece, from: Knot, to: Knot) -> Bool {
+  if is_line(from, to) {
+    (from.join is :pinned(_) or piece.leaves_along(heading(from, to)))
+      and (to.join is :pinned(_) or piece.arrives_along(heading(from, to)))
+  }
+}
+
+pub spec fn breaks_ring(knots: [Knot], at: Int) -> Bool {
+  0 <= at < knots.size and is_break(knot_at(knots, at - 1), knots[at], knot_at(knots, at + 1))
 }

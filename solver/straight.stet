@@ -1,10 +1,14 @@
 // Makes the curve flow into each stretch that's marked straight, and out of it, by pinning the
 // line's direction at its ends.
+
+part steering
+
 import ../hobby {
-  Knot, Piece, are_apart, is_repeat, flows_through, follows_pins, has_clear_handles,
-  has_no_stray_kink, is_ordinary, joins_up,
+  Knot, Piece, are_apart, is_repeat, flows_through, follows_marks, follows_pins, has_clear_handles,
+  has_no_stray_kink, is_ordinary, joins_up, is_line, knot_at,
 }
-import ./path { are_alike, is_break }
+import ./path { are_alike, breaks_ring, is_boundary, is_break, keeps_to_line }
+import ./plane { coincide }
 import ./ring { following, preceding }
 import ./rounding { trig_is_accurate }
 
@@ -12,18 +16,42 @@ pub fn open_pieces(knots: [Knot]) -> List<Piece> {
   claim result.size == if knots.size < 2 { knots.size } else { knots.size - 1 }
   claim joins_up(result, knots)
   claim has_no_stray_kink(result, knots) and follows_pins(result, knots)
+  claim if knots.all(knot => knot.is_valid()) { follows_marks(result, knots, false) }
   claim if trig_is_accurate() and is_ordinary(knots) { has_clear_handles(result, knots) }
 
-  path.open_pieces(with_pins(knots, false))
+  pinned = with_pins(knots, false)
+  pieces = path.open_pieces(pinned)
+  prove every at, piece in pieces {
+    if knots[at].is_valid() {
+      piece.starts_as_marked(knots, at, false) and piece.ends_as_marked(knots, at, false)
+    }
+  } by {
+    if knots.size == 1 {
+      prove coincide(knots[0].point, knots[0].point)
+    } else {
+      is_drawn_as_marked(piece, knots, pinned, at, false)
+    }
+  }
+
+  pieces
 }
 
 pub fn closed_pieces(knots: [Knot]) -> List<Piece> {
   claim result.size == knots.size and joins_up(result, knots)
   claim has_no_stray_kink(result, knots) and follows_pins(result, knots)
   claim if knots.size > 0 { flows_through(result[knots.size - 1], knots[0], result[0]) }
+  claim follows_marks(result, knots, true)
   claim if trig_is_accurate() and is_ordinary(knots) { has_clear_handles(result, knots) }
 
-  path.closed_pieces(with_pins(knots, true))
+  pinned = with_pins(knots, true)
+  pieces = path.closed_pieces(pinned)
+  prove every at, piece in pieces {
+    piece.starts_as_marked(knots, at, true) and piece.ends_as_marked(knots, at, true)
+  } by {
+    is_drawn_as_marked(piece, knots, pinned, at, true)
+  }
+
+  pieces
 }
 
 // Returns the knots with those pins. Each marked stretch is then a run by itself.
@@ -55,35 +83,4 @@ fn steered(before: Knot, knot: Knot, after: Knot) -> Knot {
   }
 
   if knot.is_straight { Knot { ..knot, join: :pinned(after.point - knot.point) } } else { knot }
-}
-
-spec fn adds_at_most_a_pin(knot: Knot, given: Knot) -> Bool {
-  identical(knot, Knot { ..given, join: knot.join })
-    and (identical(knot.join, given.join) or (given.join is :smooth and knot.join is :pinned(_)))
-}
-
-spec fn is_ordinary_step(from: Knot, to: Knot) -> Bool {
-  from.is_ordinary()
-    and to.is_ordinary()
-    and (is_repeat(from.point, to.point) or are_apart(from.point, to.point))
-}
-
-// With no marks there are no pins to add, so `open_curve` can skip that.
-pub proof fn unmarked_needs_no_pins(knots: [Knot]) {
-  claim if not knots.any(knot => knot.is_straight) {
-    identical(open_pieces(knots), path.open_pieces(knots))
-  }
-
-  if not knots.any(knot => knot.is_straight) { prove identical(with_pins(knots, false), knots) }
-}
-
-// This is path's lemma of the same name. It still holds, since no mark changes a pinned knot.
-pub proof fn section_stands_alone(knots: [Knot], first: Size, last: Size, section: [Knot]) {
-  require first < last < knots.size, are_alike(section, knots[first..last + 1])
-  require first == 0 or knots[first].join is :pinned(_)
-  require last == knots.size - 1 or knots[last].join is :pinned(_)
-
-  claim identical(open_pieces(knots)[first..last], open_pieces(section))
-
-  path.section_stands_alone(with_pins(knots, false), first, last, with_pins(section, false))
 }
