@@ -37,12 +37,6 @@ pub fn open_pieces(knots: [Knot]) -> List<Piece> {
     invariant joins_up(pieces, knots)
     invariant has_no_stray_kink(pieces, knots) and follows_pins(pieces, knots)
 
-    invariant every at, piece in pieces {
-      if is_boundary(knots, at) and is_boundary(knots, at + 1) {
-        keeps_to_line(piece, knots[at], knots[at + 1])
-      }
-    }
-
     // The run so far has no break, so none of its stretches is a repeat.
     invariant every at in start + 1..end { not is_boundary(knots, at) }
 

@@ -42,15 +42,6 @@ proof fn is_drawn_as_marked(
 
   is_pinned_as_marked(knots, pinned, at, is_closed)
   is_pinned_as_marked(knots, pinned, next, is_closed)
-  prove if is_line(knots[at], knots[next]) {
-    if is_closed {
-      breaks_ring(pinned, at) and breaks_ring(pinned, next)
-    } else {
-      is_boundary(pinned, at) and is_boundary(pinned, at + 1)
-    }
-  }
-
-  prove keeps_to_line(piece, pinned[at], pinned[next])
 }
 
 proof fn is_pinned_as_marked(knots: [Knot], pinned: [Knot], at: Size, is_closed: Bool) {

@@ -4,11 +4,10 @@
 part steering
 
 import ../hobby {
-  Knot, Piece, are_apart, is_repeat, flows_through, follows_marks, follows_pins, has_clear_handles,
-  has_no_stray_kink, is_ordinary, joins_up, is_line, knot_at,
+  Knot, Piece, are_apart, flows_through, follows_marks, follows_pins, has_clear_handles,
+  has_no_stray_kink, is_ordinary, is_repeat, joins_up, knot_at,
 }
 import ./path { are_alike, breaks_ring, is_boundary, is_break, keeps_to_line }
-import ./plane { coincide }
 import ./ring { following, preceding }
 import ./rounding { trig_is_accurate }
 
@@ -26,11 +25,7 @@ pub fn open_pieces(knots: [Knot]) -> List<Piece> {
       piece.starts_as_marked(knots, at, false) and piece.ends_as_marked(knots, at, false)
     }
   } by {
-    if knots.size == 1 {
-      prove coincide(knots[0].point, knots[0].point)
-    } else {
-      is_drawn_as_marked(piece, knots, pinned, at, false)
-    }
+    if knots.size > 1 { is_drawn_as_marked(piece, knots, pinned, at, false) }
   }
 
   pieces
