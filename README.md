@@ -30,7 +30,11 @@ fn main() {
 | `knot.pinned(dx, dy)` | Pins the direction there. The vector's length doesn't matter. |
 | `knot.corner()` | Lets each side take its own direction. |
 | `knot.with_tension(t)` | Tightens the stretch that follows. It's 1 unless you set it, and at least 0.75. |
+| `knot.straight()` | Makes the stretch that follows a straight line, which the curve flows into and out of. |
 
+- A racetrack is `closed_curve([Knot(0, 0).straight(), Knot(100, 0), Knot(100, 60).straight(), Knot(0, 60)])`. The stretches beyond a line are drawn as if you'd pinned its direction at its ends, but beyond a corner or a repeat the curve is free. A line's handles are where they'd be between two corners, with the same tension.
+- The mark replaces nothing else on the knot, and nothing that you set later removes it. On a closed path, the last knot's mark is for the stretch back to the first. On an open path's last knot, or on a repeat's own stretch, it does nothing.
+- A mark never overrides a pin or makes a kink, so a marked stretch bends in two cases. It follows a pin at either end that points another way. And if two marked stretches meet at an angle, the second flows out of the first. For two lines, make the knot between them a `corner()`.
 - Two consecutive points are a *repeat* if they're equal, or if their x's and their y's each differ by less than 1e-12 times the largest of their four coordinates, ignoring signs. So 0.3 and 0.1 + 0.2 count as the same. Each pair is judged by itself, and on a closed path the last point and the first are a pair.
 - That limit can be wrong both ways. Far from the origin, points that were meant to differ can count as a repeat, as (1e13, 0) and (1e13, 5) do. Right beside the origin, points that differ only by rounding may not, as with (0, 0) and (0, 1e-15). The curve then steers along the tiny step between them, so merge those first.
 - A repeat acts as a corner. Both points stay as you gave them, and their piece goes from one to the other with each handle on its own endpoint. Pin the two copies differently for a corner whose directions you choose. A pin steers only its own copy's side, so a pin on the outer copy of a repeated end point does nothing.
@@ -81,18 +85,19 @@ fn main() {
 - Measuring takes time in step with the number of pieces. A million gentle ones take about 0.2 seconds, and a million spots on them 1.5 seconds. If every piece is very tight or doubles back, that's up to about 12 and 7 seconds.
 
 ## The demo
-demo/main.stet draws six curves, and two nodes joined by a labeled arrow, as SVG: `stet run demo/main.stet > curves.svg`.
+demo/main.stet draws seven curves, one of them a racetrack, and two nodes joined by a labeled arrow, as SVG: `stet run demo/main.stet > curves.svg`.
 
 ## What's proved
 For any input:
-- `pinned`, `corner` and `with_tension` each set what they say and keep the rest of the knot, so the last of `pinned` and `corner` wins.
+- `pinned`, `corner`, `with_tension` and `straight` each set what they say and keep the rest of the knot, so the last of `pinned` and `corner` wins.
 - A knot with a NaN, an infinity, a zero direction or too low a tension is always refused. The refusal names the first such knot, and what's wrong with it. Other input can only be refused with `overflow`.
 - No call panics.
 
 For every curve that's returned:
 - Every point is an endpoint, unchanged and in order, with exactly one piece between consecutive points. A repeat's piece has each handle exactly on its own endpoint, whether or not its two points are equal.
 - Unless a point is a corner or a repeat, its two handles are placed along one line through it, one behind and one ahead. At a pin, that line follows the pin's vector once it's been scaled, which is covered below. Handles are then rounded to floats. That can turn a very short one, or put it on the point, and how short one can be is covered below too.
-- On an open path, moving, changing, adding or removing knots on one side of a pinned knot leaves the pieces on its other side the same, bit for bit. The pinned knot's own tension belongs to the side after it.
+- A stretch that's marked straight, and isn't a repeat's, has its handles placed along its line. Where the curve flows into it or out of it, so is the handle on the other side. That leaves out a pinned end, where the pin is followed, and the knot between two marked stretches that flow together, where both follow the first one's line. The line's direction is the step between its points, scaled as a pin's vector is.
+- On an open path, moving, changing, adding or removing knots on one side of a pinned knot leaves the pieces on its other side the same, bit for bit. The pinned knot's own tension and straight mark belong to the side after it.
 
 A path of valid knots is *ordinary* if no coordinate, tension or part of a pin is over 1e20 in size, each pin is at least 1e-20 along x or y, and any two points are either close enough to be a repeat or at least 1e-20 apart along x or y. For an ordinary path, of any length:
 - A pin's vector is scaled to length 1 without being turned, but for rounding.
@@ -115,6 +120,8 @@ Drawing returns no NaN or infinity. The handles are checked, and the call fails 
 
 ## What's only tested
 - The curve is Hobby's, with the bending balanced at each free point and handles of the right length. It's compared with two of MetaPost's curves, with circles, and with a separate, dense version of the equations. The balance is also measured along long, uneven paths, and between two stretches from across the range of floats.
+- A line's handles are as long as they'd be between two corners, and the stretches beyond it have the shape that a pin would give them. A mark on an open path's last knot, or on a repeat's own stretch, does nothing.
+- A path with no straight mark gives the same bits as it did before there were marks.
 - The two sides of a corner or a repeat are drawn as separate curves.
 - A pinned piece keeps its shape when it's turned, and no handle is over four times as long as the distance between its piece's ends.
 - After rounding, the directions on the two sides of a point match to about a quarter of a degree at any tension, and to 1e-11 in a sketch of everyday numbers. That includes the shortest pieces that aren't a repeat's. It can fail where all of a piece's coordinates are under about 1e-308, as NOTES.md says.

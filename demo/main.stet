@@ -1,5 +1,5 @@
-// Prints an SVG picture of six curves, with their points and handles, and of two nodes joined by a
-// labeled arrow. In SVG, y points down.
+// Prints an SVG picture of seven curves, with their points and handles, and of two nodes joined by
+// a labeled arrow. In SVG, y points down.
 import hobby { Knot, Node, Piece, Point }
 import markup
 
@@ -12,6 +12,7 @@ fn figures() -> List<Figure> {
   spiral = [Knot(70, 180), Knot(166, 116), Knot(134, 36), Knot(86, 68), Knot(118, 100)]
   pebble = [Knot(40, 120), Knot(100, 50), Knot(200, 80), Knot(150, 120), Knot(130, 180)]
   steps = [Knot(35, 125), Knot(90, 85), Knot(150, 135), Knot(205, 95)]
+  track = [Knot(70, 85).straight(), Knot(170, 85), Knot(170, 145).straight(), Knot(70, 145)]
   heart = [
     Knot(120, 75).corner(),
     Knot(190, 75).pinned(0, 1),
@@ -29,6 +30,7 @@ fn figures() -> List<Figure> {
       caption: "tight in the middle",
       pieces: hobby.open_curve([steps[0], steps[1].with_tension(4), steps[2], steps[3]]),
     },
+    Figure { caption: "racetrack", pieces: hobby.closed_curve(track) },
   ]
 }
 
