@@ -95,25 +95,27 @@ For any input:
 
 For every curve that's returned:
 - Every point is an endpoint, unchanged and in order, with exactly one piece between consecutive points. A repeat's piece has each handle exactly on its own endpoint, whether or not its two points are equal.
-- Unless a point is a corner or a repeat, its two handles are placed along one line through it, one behind and one ahead. At a pin, that line follows the pin's vector once it's been scaled, which is covered below. Handles are then rounded to floats. That can turn a very short one, or put it on the point, and how short one can be is covered below too.
-- A stretch that's marked straight, and isn't a repeat's, has its handles placed along its line. Where the curve flows into it or out of it, so is the handle on the other side. That leaves out a pinned end, where the pin is followed, and the knot between two marked stretches that flow together, where both follow the first one's line. The line's direction is the step between its points, scaled as a pin's vector is.
+- Unless a point is a corner or a repeat, its two handles are on one line through it, one behind and one ahead. At a pin, they follow the pin's direction.
+- A stretch that's marked straight, and isn't a repeat's, has its handles along its line. The handle just beyond each end is on that line too, unless the end is a corner or a repeat. There are two exceptions. At a pinned end, the handles follow the pin. Where one marked stretch flows into another, they follow the first one's line.
 - On an open path, moving, changing, adding or removing knots on one side of a pinned knot leaves the pieces on its other side the same, bit for bit. The pinned knot's own tension and straight mark belong to the side after it.
 
+The rules about directions say where a handle is put before it's rounded to floats. They don't rule out a handle so short that rounding turns it, or puts it on its point. They also assume that the direction of a pin or a line is worked out correctly from its vector. The next list says what's proved about both.
+
 A path of valid knots is *ordinary* if no coordinate, tension or part of a pin is over 1e20 in size, each pin is at least 1e-20 along x or y, and any two points are either close enough to be a repeat or at least 1e-20 apart along x or y. For an ordinary path, of any length:
-- A pin's vector is scaled to length 1 without being turned, but for rounding.
+- The direction of a pin or a line is its vector scaled to length 1, and is turned only by rounding.
 - The call succeeds, so there's no `overflow`.
 - Whatever the tension, and however short the piece, no handle sits on its point, except in a repeat's piece. Each is at least a sixteenth of the limit for a repeat from its point, and at least a sixteenth of the distance between the ends, divided by the tension. These distances are along x or y, whichever is more.
 
 The last two assume that Stet's `sin`, `cos` and `atan2` are about as accurate as their documentation says, since the prover can't follow them. That assumption is only tested.
 
 For measuring, with any input:
-- Pieces that aren't finite or don't join up are always refused. Others can only be refused with `too_long`.
-- The distances start at 0 and never fall. A repeat's piece adds nothing, and any other piece adds something.
+- Pieces that aren't finite or don't join up are always refused. Others can only be refused with `too_long`. It's only tested that they then really are too long, even for an ordinary path.
+- The knots' distances start at 0 and never fall. A repeat's piece adds nothing, and any other piece adds something. It's only tested that `knot_distances()` lists the right one for each knot.
 - A spot or a part is refused only for a distance that isn't finite, a second distance below the first, or a curve with no knots, and always with that reason. `between` always refuses a bad node, or a curve with no knots.
 - A spot's point is finite. At the distance of a knot from which the curve leaves, it's exactly that knot's, and at or beyond an open curve's end, it's exactly where the curve arrives.
-- A part's pieces are finite and join up, and all but the first and last are consecutive pieces of the curve, bit for bit. That goes for `between` too.
-- A part starts exactly on the spot at its first distance. If its two distances are equal, it's one piece that stays there.
-- On an open path, edits after a pin change no distance up to that pin, and no spot or part short of it, bit for bit.
+- The pieces from `part` or `between` are finite and join up. All but the first and last are consecutive pieces of the curve, bit for bit.
+- A part starts exactly on the spot at its first distance. If its two distances are equal, it's one piece that stays there. Otherwise, where it ends is only tested.
+- On an open path, edits after a pin change no distance up to that pin, and no answer from `spot` or `part` that's short of it, bit for bit. That leaves out `between`, which looks at the whole curve.
 
 ## What's checked on every call
 Drawing returns no NaN or infinity. The handles are checked, and the call fails with `overflow` if one isn't finite. In the same way, measuring checks each distance, and fails with `too_long`.
@@ -132,4 +134,4 @@ Drawing returns no NaN or infinity. The handles are checked, and the call fails 
 - Distances wrap round a closed curve, and a part of one stops after a lap.
 - A part lies on its curve, has the right length, ends exactly on its second spot, and leaves out repeats' pieces at its ends. Its first and last pieces are the curve's own if they aren't cut.
 - However near a knot a cut is, the handles at that knot keep their directions to about a tenth of a degree, at any tension. This too can fail under about 1e-308.
-- `between` finds the first exit and the last entry, however brief, and refuses no good node.
+- `between` finds the first exit and the last entry, however brief, and refuses no good node. It can cut in the wrong place where a curve runs along a box's side, as REVIEWS.md shows.
