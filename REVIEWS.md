@@ -29,3 +29,29 @@ These do what README.md or NOTES.md says, but could hurt a user, and none gives 
 5. **Rounding picks the side where a path doubles back.** (0, 0), (3, 9), (1, 3) bulges to one side, and the same at a tenth of the size to the other.
 
 The gap under 1e-308 is as NOTES.md describes it, and I see no harm in it.
+
+## 2027-01-07, a second look at the same code (7867d89)
+I found one more bug in `between`, which is very small. The one above is still open.
+
+### What I tried
+I called the package from other projects, and mostly compared its answers with each other.
+- About 200,000 pairs of touching nodes with whole numbers: boxes that share a side, and circles crossed from center to center, at a slant and by short links. The last two found the bug.
+- Answers fed back in, on 30,000 curves: dashes joined up and measured again, parts of parts four deep, and `between` on its own answer, on the reversed curve and on a moved one. They differed only where a curve grazed or ran along an edge.
+- 20,000 paths up to 1e9 from the origin, mirrored, reversed, and pinned to the direction that `spot` gave.
+- A million knots in nine shapes, such as all corners, all marks and long runs of repeats, each cut into 100,000 dashes. No step took 2 seconds but one: a line of the points (i, 0) that starts at (0, 1), with every tension 0.75, takes 5 seconds to measure, against 0.2 with no tension.
+- The tests as JavaScript and as Wasm, a release of the package, both of README.md's examples, and a release of the second. All passed.
+
+### Bug: `between` can leave a sliver between two circles that touch
+NOTES.md says that nothing is left between two nodes that touch. That can fail where the radius is over about ten times the curve's length, as it did for about 1 in 1,000 such links.
+
+Take `open_curve([Knot(-3, 8), Knot(3, -8)])`, measure it, and ask for `between(circle(-600, 0, 600), circle(600, 0, 600))`.
+- Right answer: no pieces. The circles touch at (0, 0), and the line goes from one into the other through that very point.
+- The program gives one piece of length 2.1e-13, which has a direction. So README.md's example would pass its `is_empty()` test, and draw a label and a whole arrowhead. It gives no pieces if everything is moved 100 along x.
+- `Knot(-1, 0)` to `Knot(1, 0)` does the same between `circle(-800, 0, 800)` and `circle(800, 0, 800)`.
+
+### For the owner to decide
+These follow the documented rules, but could surprise a user.
+1. **A line that the path doubles back along gives a flat curve, and no loop.** Closed, (0, 0) straight, (100, 0) looks like a way to ask for a D. Its second piece runs to and fro along the line, from x = -105 to 205. Without the mark, it's a round loop.
+2. **Parts don't join up at a repeat whose copies differ.** In (0, 0), (0.3, 1), (0.1 + 0.2, 1), (1, 0), the parts before and after the repeat's distance are refused with `gap` when they're measured together. So is `measure_closed` of `part(0, length)`, for a circle that's sampled through a full turn and closed.
+3. **A spot can be exactly on a corner, and have the direction that arrives there.** On the closed triangle of corners (0, 0), (100, 50), (0, 100), the second knot's distance gives the heading (-0.89, 0.45). That distance plus the length gives the same point, heading (0.89, 0.45).
+4. **Pinning the direction that the curve already has can redraw it.** In (80, 60), (70, 60), (90, 90), (20, 10), pin the last knot to the direction of its own spot, and a handle moves by 330. The free curve there is over half a turn from its stretch, and a pin is taken the short way round. It happened in 7 of about 57,000 short paths with no tensions.
