@@ -86,6 +86,37 @@ test "a curve that peels away from an edge leaves at its knot" {
   expect measured(pieces).between(box(-40, -15, 40, 15)) == pieces[1..]
 }
 
+fn expect_line(part: [Piece], start: Point, end: Point) {
+  expect part.size == 1 and measured(part).length().is_near((end - start).length(), 1e-9)
+  expect_ends(part, start, end, 1e-9)
+}
+
+test "a curve that runs along the side of the start's box hasn't left it" {
+  knots = each(
+    [Knot(0, 0).pinned(6.123233995736766e-17, 1), Knot(0, 100)],
+    [Knot(0, 0), Knot(6.123233995736766e-15, 100)],
+  )
+
+  part = measured(hobby.open_curve(knots)).between(start: box(-40, -15, 0, 15))
+  expect_line(part, point(0, 15), point(0, 100))
+}
+
+test "a curve that runs along the side of the end's box has entered it" {
+  pieces = hobby.open_curve([Knot(100, 0), Knot(0, 0).pinned(-1, 1.2246467991473532e-16)])
+  part = measured(pieces).between(end: each(box(-30, 0, 30, 20), box(-30, -20, 30, 0)))
+  expect_line(part, point(100, 0), point(30, 0))
+}
+
+test "a curve that goes to and fro along a box's side never leaves it" {
+  pieces = hobby.open_curve([Knot(0, 0), Knot(10, 0).straight(), Knot(5, 0)])
+  expect measured(pieces).between(start: box(-20, 0, 40, 20)).is_empty()
+}
+
+test "a curve that's pinned just out of a box's side leaves at once" {
+  pieces = hobby.open_curve([Knot(0, 0).pinned(1e-9, 1), Knot(0, 100)])
+  expect measured(pieces).between(start: box(-40, -15, 0, 15)) == pieces
+}
+
 // This is the parabola y = 9 - (x - 3)², from x = 0 to 9. Its top is a third of the way along.
 fn parabola() -> Piece {
   piece_of([(0.0, 0.0), (3.0, 18.0), (6.0, 9.0), (9.0, -27.0)])
