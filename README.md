@@ -134,4 +134,4 @@ Drawing returns no NaN or infinity. The handles are checked, and the call fails 
 - Distances wrap round a closed curve, and a part of one stops after a lap.
 - A part lies on its curve, has the right length, ends exactly on its second spot, and leaves out repeats' pieces at its ends. Its first and last pieces are the curve's own if they aren't cut.
 - However near a knot a cut is, the handles at that knot keep their directions to about a tenth of a degree, at any tension. This too can fail under about 1e-308.
-- `between` finds the first exit and the last entry, however brief, and refuses no good node. It can cut in the wrong place where a curve runs along a box's side, as REVIEWS.md shows.
+- `between` finds the first exit and the last entry, however brief, and refuses no good node. It doesn't take rounding along any of a box's sides as leaving the box, wherever the drawing is.

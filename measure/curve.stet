@@ -156,6 +156,7 @@ fn MeasuredCurve.last_entry(self, node: Node) -> F64? {
 fn MeasuredCurve.distance_to(self, at: Size, t: F64) -> F64 {
   require at < @pieces.size
 
+  if t == 1.0 { return @distances[at + 1] }
   min(@distances[at] + Motion(@pieces[at]).length_to(t), @distances[at + 1])
 }
 

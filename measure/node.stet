@@ -2,7 +2,7 @@
 import ../hobby { MeasureProblem, Node, Piece }
 import ../solver/plane { Point }
 import ./bezier { controls_of }
-import ./polynomial { Polynomial }
+import ./polynomial { Polynomial, Rise }
 import ./scale { scale_for, scaled_gap, scaled_step }
 
 // A piece that only touches an edge can seem to pass it by this share of its coordinates.
@@ -39,28 +39,28 @@ pub fn exit_from(node: Node, piece: Piece) -> F64? {
     :box(least, greatest) => exit_from_box(controls, least, greatest)
   }
 
-  if exit is none and not contains(node, piece.end) { 1.0 } else { exit }
+  if exit is none and not contains(node, piece.end) { 1.0 } else { exit?.start }
 }
 
-fn exit_from_box(controls: [Point; 4], least: Point, greatest: Point) -> F64? {
+fn exit_from_box(controls: [Point; 4], least: Point, greatest: Point) -> Rise? {
+  // A handle is put along a rounded direction, so its x has rounding from the y's, and the reverse.
   [a, b, c, d] = controls
+  largest = a.abs().max(b.abs()).max(c.abs()).max(d.abs()).max_abs_component()
   exits = [
-    exit_over([a.x, b.x, c.x, d.x], greatest.x),
-    exit_over([a.y, b.y, c.y, d.y], greatest.y),
-    exit_over([-a.x, -b.x, -c.x, -d.x], -least.x),
-    exit_over([-a.y, -b.y, -c.y, -d.y], -least.y),
+    exit_over([a.x, b.x, c.x, d.x], greatest.x, largest),
+    exit_over([a.y, b.y, c.y, d.y], greatest.y, largest),
+    exit_over([-a.x, -b.x, -c.x, -d.x], -least.x, largest),
+    exit_over([-a.y, -b.y, -c.y, -d.y], -least.y, largest),
   ]
 
-  exits.filter_map(exit => exit).min_by(t => t)
+  // Until it's clear of a side, the piece is still on it, and may leave by another.
+  exits.filter_map(exit => exit).min_by(exit => exit.clear)
 }
 
 // Returns where one coordinate of a piece first goes above an edge.
-fn exit_over(controls: [F64; 4], edge: F64) -> F64? {
-  var largest = 0.0, furthest = 0.0
-  for control in controls {
-    largest = max(largest, control.abs())
-    furthest = max(furthest, (control - edge).abs())
-  }
+fn exit_over(controls: [F64; 4], edge: F64, largest: F64) -> Rise? {
+  var furthest = 0.0
+  for control in controls { furthest = max(furthest, (control - edge).abs()) }
 
   scale = scale_for(furthest)
   var coefficients = [0.0; 7]
@@ -68,7 +68,7 @@ fn exit_over(controls: [F64; 4], edge: F64) -> F64? {
   Polynomial { coefficients, degree: 3 }.first_rise(rounding * (largest * scale))
 }
 
-fn exit_from_circle(controls: [Point; 4], center: Point, radius: F64) -> F64? {
+fn exit_from_circle(controls: [Point; 4], center: Point, radius: F64) -> Rise? {
   var furthest = 0.0, offsets = controls
   for point in controls {
     furthest = max(furthest, (point - center).max_abs_component())

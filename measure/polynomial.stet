@@ -6,15 +6,19 @@ pub type Degree = Int where 0 <= it <= 6
 // Only the coefficients up to the degree are used.
 pub data Polynomial { coefficients: [F64; 7], degree: Degree }
 
-// Returns where it first rises above 0 on its way to more than `slack`. Between its turning points
-// it goes only one way, so no rise is missed, however brief.
-pub fn Polynomial.first_rise(self, slack: F64) -> F64? {
+// A polynomial goes above 0 at `start`, and is above what rounding could account for by `clear`.
+pub data Rise { start: F64, clear: F64 }
+
+// Returns its first rise to more than `slack`. Between its turning points it goes only one way, so
+// no rise is missed, however brief.
+pub fn Polynomial.first_rise(self, slack: F64) -> Rise? {
   if @coefficients[..=@degree].all(coefficient => coefficient <= slack) { return none }
 
   var low = 0.0
   for high in @turning_points() {
     if @value(high) > slack {
-      return if @value(low) > 0.0 { low } else { @crossing(low, high) }
+      start = if @value(low) > 0.0 { low } else { @crossing(low, high) }
+      return Rise { start, clear: @passing(slack, start, high) }
     }
 
     low = high
@@ -75,4 +79,16 @@ fn Polynomial.crossing(self, from: F64, to: F64) -> F64 {
   }
 
   high
+}
+
+// Returns where a rise has passed `slack`, at most 4% too far from its start. That may be a few
+// floats on or most of the range, so this halves the exponent of the step.
+fn Polynomial.passing(self, slack: F64, from: F64, to: F64) -> F64 {
+  var short = 1e-17, long = to - from
+  for _ in 0..10 {
+    step = (short * long).sqrt()
+    if @value(from + step) > slack { long = step } else { short = step }
+  }
+
+  from + long
 }
