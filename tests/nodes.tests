@@ -16,6 +16,11 @@ fn expect_ends(part: [Piece], start: Point, end: Point, tolerance: F64) {
     and is_near(part[part.size - 1].end, end, tolerance)
 }
 
+fn expect_line(part: [Piece], start: Point, end: Point) {
+  expect part.size == 1 and measured(part).length().is_near((end - start).length(), 1e-9)
+  expect_ends(part, start, end, 1e-9)
+}
+
 test "a part goes from a box's edge to a circle's" {
   part = measured(arch()).between(box(-40, -15, 40, 15), circle(200, 0, 25))
   expect part.size == 2 and measured(part).length().is_near(202.1258, 5e-5)
@@ -37,6 +42,32 @@ test "nothing is left between nodes that touch" (pick: u8) {
   edge = (F64(pick) + 1.0) / 2.25
   expect line.between(circle(0, 0, edge), circle(120, 160, 200.0 - edge)).is_empty()
   expect measured(arch()).between(box(0, 0, edge, 99), box(edge, 0, 200, 99)).is_empty()
+}
+
+fn line_between(from: Point, to: Point, start: Node, end: Node) -> List<Piece> {
+  measured(hobby.open_curve([Knot { point: from }, Knot { point: to }])).between(start, end)
+}
+
+test "nothing is left between nodes that touch, and are far larger than the curve" {
+  (from, start, end) = each(
+    (point(-3, 8), circle(-600, 0, 600), circle(600, 0, 600)),
+    (point(-1, 0), circle(-800, 0, 800), circle(800, 0, 800)),
+    (point(-2, -3), box(-10, -10, 10, 0), circle(0, 7000, 7000)),
+  )
+
+  expect line_between(from, -from, start, end).is_empty()
+}
+
+test "a small gap between large circles keeps its part" {
+  part = line_between(point(-1, 0), point(1, 0), circle(-800, 0, 799.999999), circle(800, 0, 800))
+  expect_line(part, point(-0.000001, 0), point(0, 0))
+}
+
+test "a curve that goes round outside two nodes that touch keeps its part" {
+  whole = measured(hobby.open_curve([Knot(0, 0), Knot(50, 50), Knot(100, 0)]))
+  part = whole.between(circle(0, 0, 50), circle(100, 0, 50))
+  expect part.size == 2 and measured(part).length().is_near(52.3789, 5e-5)
+  expect_ends(part, point(24.9917, 43.3061), point(75.0083, 43.3061), 5e-5)
 }
 
 test "an end that has no node, or isn't in it, stays as it is" {
@@ -84,11 +115,6 @@ test "a node includes its edge" {
 test "a curve that peels away from an edge leaves at its knot" {
   pieces = hobby.open_curve([Knot(0, 15), Knot(10, 15).pinned(1, 0), Knot(30, 25)])
   expect measured(pieces).between(box(-40, -15, 40, 15)) == pieces[1..]
-}
-
-fn expect_line(part: [Piece], start: Point, end: Point) {
-  expect part.size == 1 and measured(part).length().is_near((end - start).length(), 1e-9)
-  expect_ends(part, start, end, 1e-9)
 }
 
 test "a curve that runs along the side of the start's box hasn't left it" {
