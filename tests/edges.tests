@@ -1,8 +1,9 @@
-// Curves that run along a node's edge. Each is laid out beside the origin, and then put anywhere.
-import hobby { Node, Piece, Point }
+// Curves that run along a node's edge, or pass between nodes that touch. Each is laid out beside
+// the origin, and then put anywhere.
+import hobby { Knot, Node, Piece, Point }
 
-import ./helpers { is_near }
-import ./tracing { measured, moved, piece_of, point }
+import ./helpers { is_near, knots_at }
+import ./tracing { measured, moved, piece_of, point, share_of }
 
 // A way to mirror, move and scale a drawing, and which way its curve goes.
 data Placing {
@@ -121,4 +122,93 @@ test "a knot that's past a side has left, however little" (placing: Placing) {
   onward = piece_of([(piece.end.x, 100.0), (-10.0, 100.0), (-20.0, 100.0), (-30.0, 100.0)])
   part = placing.between([piece, onward], box_up_to(200))
   expect part == [moved(onward, at => placing.put(at))]
+}
+
+// Two nodes that touch at the origin, and a line that goes from one into the other there. It has a
+// knot 10 before that point and 10 after it, and maybe others near it.
+data Link { start: Body, end: Body, slant: Slant, lean: u8, stops: Stops }
+
+// A node's kind, and how many powers of ten it is larger than it has to be.
+data Body { is_round: Bool, size: Digits }
+
+type Digits = Int where 0 <= it <= 13
+
+// The angle between the line and the nodes' common tangent is 1.5 over ten to this power.
+type Slant = Int where 0 <= it <= 5
+
+// Each is a knot that's ten to the minus this power from the origin, on the side of its sign.
+type Stops = List<Stop> where it.size <= 4
+
+type Stop = Int where -17 <= it <= 17
+
+fn unit_at(angle: F64) -> Point { point(angle.cos(), angle.sin()) }
+
+fn Link.angle(self) -> F64 { 1.5 / F64(10).powi(@slant) }
+
+// How far the tangent is turned back from the x axis. The line has to go in at a box's corner.
+fn Link.turn(self) -> F64 {
+  (if @start.is_round and @end.is_round { 7.0 } else { 0.9 * @angle() }) * share_of(@lean)
+}
+
+fn Link.heading(self) -> Point { unit_at(@angle() - @turn()) }
+
+// A circle that's any larger wouldn't be known well enough to hold the line's end.
+fn Link.reach(self, body: Body) -> F64 {
+  12.0 / @angle() * F64(10).powi(min(body.size, 13 - 2 * @slant))
+}
+
+// `side` is -1 for the start's node and 1 for the end's, and `gap` moves it along the line.
+fn Link.node(self, body: Body, side: F64, gap: F64 = 0.0) -> Node {
+  (contact, reach) = (@heading() * gap, side * @reach(body))
+  if body.is_round {
+    return :circle(contact + unit_at(-@turn()).perpendicular() * reach, reach.abs())
+  }
+
+  // With no turn, a box touches along a side, and otherwise at a corner.
+  near = if @lean == 0 { contact - point(reach, 0) } else { contact }
+  far = contact + point(side, side) * 12.0 + point(reach, reach)
+  :box(near.min(far), near.max(far))
+}
+
+fn Link.pieces(self) -> List<Piece> {
+  stops = @stops.map(stop => F64(stop.sign()) / F64(10).powi(stop.abs())) + [-10.0, 10.0]
+  hobby.open_curve(stops
+    .sorted_by(stop => stop)
+    .map(stop => { Knot { point: @heading() * stop }.corner() }))
+}
+
+test "nothing is left where a line passes between nodes that touch" (placing: Placing, link: Link) {
+  (start, end) = (link.node(link.start, -1), link.node(link.end, 1))
+  expect placing.between(link.pieces(), start, end).is_empty()
+}
+
+test "a gap that's a little more than rounding keeps its part" (placing: Placing, link: Link) {
+  radii = [link.start, link.end].sum(body => if body.is_round { link.reach(body) } else { 0.0 })
+  shift = placing.shift().max_abs_component()
+  gap = 2e-14 * (radii + shift + 20.0) / link.angle().sin()
+  part = placing.between(link.pieces(), link.node(link.start, -1), link.node(link.end, 1, gap))
+
+  // A cut that's very near a knot is put on it.
+  tolerance = (gap / 5.0 + 2e-9 + 1e-12 * shift) * placing.scale()
+  expect not part.is_empty() and is_near(part[0].start, placing.put(point(0, 0)), tolerance)
+  expect is_near(part[part.size - 1].end, placing.put(link.heading() * gap), tolerance)
+}
+
+// The piece is y = x³, moved along by a little, so it's level where it crosses the x axis.
+test "nothing is left where a curve passes between boxes along their common side" (
+  placing: Placing,
+  pick: u8,
+) {
+  (a, b) = (-1.0 - share_of(pick), 2.0 - share_of(pick))
+  heights = [a * a * a, a * a * b, a * b * b, b * b * b]
+  piece = piece_of([(a, heights[0]), (a + 1.0, heights[1]), (b - 1.0, heights[2]), (b, heights[3])])
+  gap = each(0.0, 1e-16)
+  expect placing.between([piece], hobby.box(-9, -9, 9, 0), hobby.box(-9, gap, 9, 9)).is_empty()
+}
+
+test "what's between two knots that are outside by one float is left" {
+  tip = F64(100).nextafter(999.0)
+  knots = knots_at([(0.0, 0.0), (tip, 0.0), (0.0, tip), (0.0, 0.0)]).map(knot => knot.corner())
+  node = each(hobby.circle(0, 0, 100), hobby.box(0, 0, 100, 100))
+  expect measured(hobby.open_curve(knots)).between(node, node) == hobby.open_curve(knots)[1..2]
 }
