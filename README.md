@@ -135,3 +135,4 @@ Drawing returns no NaN or infinity. The handles are checked, and the call fails 
 - A part lies on its curve, has the right length, ends exactly on its second spot, and leaves out repeats' pieces at its ends. Its first and last pieces are the curve's own if they aren't cut.
 - However near a knot a cut is, the handles at that knot keep their directions to about a tenth of a degree, at any tension. This too can fail under about 1e-308.
 - `between` finds the first exit and the last entry, however brief, and refuses no good node. It doesn't take rounding along any of a box's sides as leaving the box, wherever the drawing is.
+- Nothing is left where the curve passes between two nodes that touch, at any size or slant. A real gap keeps its part, and so does a curve that goes round outside them.

@@ -6,7 +6,7 @@ import ../hobby { MeasureProblem, Node, Piece, Spot, is_chain }
 import ../solver/plane { resolution }
 import ./bezier { controls_of, cut, dot_at, is_dot, point_at, reversed }
 import ./motion { Motion }
-import ./node { check_node, contains, exit_from }
+import ./node { check_node, contains, exit_from, off_edge }
 
 // `distances` has the distance at which each piece starts, and then the length.
 pub type MeasuredCurve { pieces: List<Piece>, distances: List<F64>, is_closed: Bool }
@@ -119,37 +119,72 @@ pub fn MeasuredCurve.between(self, start: Node? = none, end: Node? = none) -> Li
   if end is some(node) { check_node(node) }
   if @pieces.is_empty() { fail :no_knots }
 
-  var from = 0.0, to = @length(), cuts = 0
+  var from = Crossing { edge: 0.0, clear: 0.0 }, cuts = 0
   if start is some(node) and contains(node, @pieces[0].start) {
     from = @first_exit(node) else return []
     cuts += 1
   }
 
+  var to = Crossing { edge: @length(), clear: @length() }
   if end is some(node) and contains(node, @pieces[@pieces.size - 1].end) {
     to = @last_entry(node) else return []
     cuts += 1
   }
 
-  // Where two nodes touch, rounding may seem to leave a little between them.
+  // Where two nodes touch, rounding may seem to leave a little between them, or at a slant a lot.
+  // So some of the curve has to be clear of both, by more than the rounding in its distances.
   rounding = 1e-14 * max(@length(), @pieces[0].start.max_abs_component())
-  if (cuts == 1 and to <= from) or (cuts == 2 and to - from <= rounding) { return [] }
-  @part(from, to)
+  if (cuts > 0 and to.edge <= from.edge) or (cuts == 2 and to.clear - from.clear <= rounding) {
+    return []
+  }
+
+  @part(from.edge, to.edge)
 }
 
-fn MeasuredCurve.first_exit(self, node: Node) -> F64? {
+// The distance at which the curve crosses a node's edge, and the nearest one outside the node at
+// which it's further from that edge than rounding could account for.
+type Crossing { edge: F64, clear: F64 }
+
+fn MeasuredCurve.first_exit(self, node: Node) -> Crossing? {
   for at, piece in @pieces {
-    if exit_from(node, piece) is some(t) { return @distance_to(at, t) }
+    if exit_from(node, piece) is some(exit) {
+      clear = if exit.clear < 1.0 { @distance_to(at, exit.clear) } else { @clear_after(node, at) }
+      return Crossing { edge: @distance_to(at, exit.start), clear }
+    }
   }
 
   none
 }
 
-fn MeasuredCurve.last_entry(self, node: Node) -> F64? {
+fn MeasuredCurve.last_entry(self, node: Node) -> Crossing? {
   for at, piece in reverse @pieces {
-    if exit_from(node, reversed(piece)) is some(t) { return @distance_to(at, 1.0 - t) }
+    if exit_from(node, reversed(piece)) is some(exit) {
+      t = 1.0 - exit.clear
+      clear = if t > 0.0 { @distance_to(at, t) } else { @clear_before(node, at) }
+      return Crossing { edge: @distance_to(at, 1.0 - exit.start), clear }
+    }
   }
 
   none
+}
+
+// A curve that leaves at the end of a piece may be on the edge for some pieces more.
+fn MeasuredCurve.clear_after(self, node: Node, leaving: Size) -> F64 {
+  for at in leaving + 1..@pieces.size {
+    if off_edge(node, @pieces[at]) is some(t) { return @distance_to(at, t) }
+  }
+
+  @length()
+}
+
+fn MeasuredCurve.clear_before(self, node: Node, entering: Size) -> F64 {
+  require entering < @pieces.size
+
+  for at in reverse 0..entering {
+    if off_edge(node, reversed(@pieces[at])) is some(t) { return @distance_to(at, 1.0 - t) }
+  }
+
+  0.0
 }
 
 // A repeat's piece counts as 0, even if its ends differ.

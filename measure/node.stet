@@ -28,18 +28,33 @@ pub fn contains(node: Node, point: Point) -> Bool {
   }
 }
 
-// Returns the `t` at which a piece that starts in the node first leaves it, if it does.
-pub fn exit_from(node: Node, piece: Piece) -> F64? {
+// Returns where a piece that starts in the node first leaves it, if it does.
+pub fn exit_from(node: Node, piece: Piece) -> Rise? {
   // A node is convex, and a piece stays among its control points.
   controls = controls_of(piece)
   if controls.all(point => contains(node, point)) { return none }
 
   exit = match node {
-    :circle(center, radius) => exit_from_circle(controls, center, radius)
+    :circle(center, radius) => {
+      (excess, slack) = excess_over_circle(controls, center, radius)
+      excess.first_rise(slack)
+    }
     :box(least, greatest) => exit_from_box(controls, least, greatest)
   }
 
-  if exit is none and not contains(node, piece.end) { 1.0 } else { exit?.start }
+  if exit is none and not contains(node, piece.end) {
+    Rise { start: 1.0, clear: 1.0 }
+  } else {
+    exit
+  }
+}
+
+// For a piece that starts where the curve has left the node, returns the `t` by which it's surely
+// off the edge, on either side. A knot is surely outside a box, but a circle's edge has rounding.
+pub fn off_edge(node: Node, piece: Piece) -> F64? {
+  :circle(center, radius) = node else return 0.0
+  (excess, slack) = excess_over_circle(controls_of(piece), center, radius)
+  [excess, excess.negated()].filter_map(side => side.first_rise(slack)?.clear).min_by(t => t)
 }
 
 fn exit_from_box(controls: [Point; 4], least: Point, greatest: Point) -> Rise? {
@@ -68,7 +83,8 @@ fn exit_over(controls: [F64; 4], edge: F64, largest: F64) -> Rise? {
   Polynomial { coefficients, degree: 3 }.first_rise(rounding * (largest * scale))
 }
 
-fn exit_from_circle(controls: [Point; 4], center: Point, radius: F64) -> Rise? {
+// Returns a polynomial that's above 0 where a piece is outside, and how much of it may be rounding.
+fn excess_over_circle(controls: [Point; 4], center: Point, radius: F64) -> (Polynomial, F64) {
   var furthest = 0.0, offsets = controls
   for point in controls {
     furthest = max(furthest, (point - center).max_abs_component())
@@ -92,5 +108,5 @@ fn exit_from_circle(controls: [Point; 4], center: Point, radius: F64) -> Rise? {
   reach = radius * scale
   margin = rounding * (center.max_abs_component() * scale + reach)
   for edit coefficient in coefficients { coefficient -= reach * reach }
-  Polynomial { coefficients, degree: 6 }.first_rise(margin * (2.0 * reach + margin))
+  (Polynomial { coefficients, degree: 6 }, margin * (2.0 * reach + margin))
 }

@@ -27,6 +27,12 @@ pub fn Polynomial.first_rise(self, slack: F64) -> Rise? {
   none
 }
 
+pub fn Polynomial.negated(self) -> Polynomial {
+  var coefficients = @coefficients
+  for edit coefficient in coefficients { coefficient = -coefficient }
+  Polynomial { ..self, coefficients }
+}
+
 // Returns them in order, and then 1. Each derivative crosses 0 at most once between the crossings
 // of the next, so this works up from the last.
 fn Polynomial.turning_points(self) -> List<F64> {
