@@ -39,6 +39,7 @@ Rules 2, 3, 7 and 9 stop at a piece whose coordinates are all under about 1e-308
 ### Measuring
 - A piece is a repeat's if its ends are a repeat and each handle is on its own endpoint. So a loop that's cut out of one piece has its full length.
 - Any other piece adds to the distance, by one float if it's too short to add more, so that its knots have distances of their own. It would take over four million such pieces in a row to put the length out by 1e-9.
+- In measuring and cutting, a step between two control points counts as along an axis if it's off that axis by under 1e-130, and goes over 1e-100 along it. So a spot or a direction may lose a part that small.
 - Only the pieces are measured, so an open path of one point has two knots' distances, both 0, like a point that's given twice.
 - A spot that's very near an end of its piece is put on that end, so that no cut leaves a sliver too short to hold a direction. Very near is within 1e-10 of the distance of the piece's far end, or a third of the limit for a repeat if that's more. The spot keeps its own direction.
 - So a spot just short of a repeat is on the copy where the curve arrives. If the copies differ, a part from there starts with the repeat's piece, since it has to start on that spot. A part that ends just past a repeat ends on the copy where it arrives.

@@ -82,7 +82,7 @@ fn main() {
 - A part starts and ends exactly on the spots at its two distances, except that at a repeat it ends on the copy where it arrives. Only its first and last pieces may be cut. The others are kept bit for bit, but repeats' pieces at its very ends are left out. A part of no length is one piece that stays at the spot.
 - Lengths and points are right to 1e-9 of the curve's length, or to the limit for a repeat if that's more. A spot that's well within that of a knot is put on the knot, so that a cut can't leave a sliver with a kink. NOTES.md has the details.
 - These calls fail with a `MeasureProblem`. Measuring refuses a piece with a number that isn't finite (`bad_piece`), a piece that doesn't start exactly where the one before it ends (`gap`), and a length that's too large for a float (`too_long`). The others refuse a number that isn't finite (`not_finite`), a second distance below the first (`backward`), a `negative_radius`, an `inverted_box`, and a curve with `no_knots`.
-- Measuring takes time in step with the number of pieces. A million gentle ones take about 0.2 seconds, and a million spots on them 1.5 seconds. If every piece is very tight or doubles back, that's up to about 12 and 7 seconds.
+- Measuring takes time in step with the number of pieces. A million gentle ones take about 0.2 seconds, or 0.4 at a tension of 0.75, and a million spots on them 1.5 seconds, on an axis or off it. If every piece is very tight or doubles back, that's up to about 12 and 7 seconds.
 
 ## The demo
 demo/main.stet draws seven curves, one of them a racetrack, and two nodes joined by a labeled arrow, as SVG: `stet run demo/main.stet > curves.svg`.
@@ -130,6 +130,7 @@ Drawing returns no NaN or infinity. The handles are checked, and the call fails 
 - Which side the curve takes where a path doubles back, or misses doing so by as little as 1e-14 radians.
 - On a path that isn't ordinary, there's no `overflow` while all coordinates are within 1e307 of zero, a pin is scaled correctly, and a huge or tiny path has the same shape as an ordinary one.
 - Lengths and spots are as accurate as promised. They're compared with a slow, separate way of tracing a curve, which includes cusps, very high tensions, and huge and tiny pieces.
+- A gentle curve that settles onto an axis takes no more than twice as long to measure, or to find spots on, as it does off the axis.
 - A spot's direction is finite, has length 1 and follows the curve, and is missing only on a curve of length 0.
 - Distances wrap round a closed curve, and a part of one stops after a lap.
 - A part lies on its curve, has the right length, ends exactly on its second spot, and leaves out repeats' pieces at its ends. Its first and last pieces are the curve's own if they aren't cut.

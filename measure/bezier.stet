@@ -2,6 +2,7 @@
 // end.
 import ../hobby { Piece }
 import ../solver/plane { Point, coincide, resolution }
+import ./scale { trimmed }
 
 // The ends alone don't say, since a part of one piece can be a loop.
 pub fn is_dot(piece: Piece) -> Bool {
@@ -88,7 +89,8 @@ fn mix(from: Point, to: Point, t: F64) -> Point {
   claim if from.is_finite() and to.is_finite() { result.is_finite() }
 
   if 0.0 < t < 1.0 {
-    Point { x: mix_coordinate(from.x, to.x, t), y: mix_coordinate(from.y, to.y, t) }
+    step = trimmed(to - from)
+    Point { x: mix_coordinate(from.x, to.x, step.x, t), y: mix_coordinate(from.y, to.y, step.y, t) }
   } else if t <= 0.0 {
     from
   } else {
@@ -99,10 +101,9 @@ fn mix(from: Point, to: Point, t: F64) -> Point {
 // The first form keeps a level line exactly level. The step only overflows if the signs differ, and
 // then the second form can't. The true answer is between the two, so rounding isn't let past
 // either.
-fn mix_coordinate(from: F64, to: F64, t: F64) -> F64 {
+fn mix_coordinate(from: F64, to: F64, step: F64, t: F64) -> F64 {
   claim if from.is_finite() and to.is_finite() and 0.0 < t < 1.0 { result.is_finite() }
 
-  step = to - from
   mixed = if step.is_finite() { from + step * t } else { from * (1.0 - t) + to * t }
   mixed.clamp(min(from, to), max(from, to))
 }

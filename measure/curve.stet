@@ -7,6 +7,7 @@ import ../solver/plane { resolution }
 import ./bezier { controls_of, cut, dot_at, is_dot, point_at, reversed }
 import ./motion { Motion }
 import ./node { check_node, contains, exit_from, off_edge }
+import ./scale { trimmed }
 
 // `distances` has the distance at which each piece starts, and then the length.
 pub type MeasuredCurve { pieces: List<Piece>, distances: List<F64>, is_closed: Bool }
@@ -350,6 +351,7 @@ fn Tally.after(self, piece: Piece) -> Tally {
 // A straight piece gets its chord's length, so that a line that's 50 long isn't 49.99999999999999.
 fn length_of(piece: Piece) -> F64 {
   length = Motion(piece).length_to(1.0)
-  chord = (piece.end.x - piece.start.x).hypot(piece.end.y - piece.start.y)
+  step = trimmed(piece.end - piece.start)
+  chord = step.x.hypot(step.y)
   if length <= chord * (1.0 + 1e-14) { chord } else { length }
 }

@@ -1,7 +1,7 @@
 // How a point moves along a piece as `t` goes from 0 to 1. A length is the integral of its speed.
 import ../hobby { Piece }
 import ../solver/plane { Direction, Point, direction_of }
-import ./scale { scale_for, scaled_step }
+import ./scale { scale_for, scaled_step, trimmed }
 
 // The steps from each control point of a piece to the next, multiplied by `scale`.
 pub type Motion { first: Point, middle: Point, last: Point, scale: F64 }
@@ -27,9 +27,9 @@ pub fn Motion.new(piece: Piece) -> Motion {
 
   scale = scale_for(largest.max_abs_component())
   Motion {
-    first: scaled_step(piece.start, piece.start_handle, scale),
-    middle: scaled_step(piece.start_handle, piece.end_handle, scale),
-    last: scaled_step(piece.end_handle, piece.end, scale),
+    first: trimmed(scaled_step(piece.start, piece.start_handle, scale)),
+    middle: trimmed(scaled_step(piece.start_handle, piece.end_handle, scale)),
+    last: trimmed(scaled_step(piece.end_handle, piece.end, scale)),
     scale,
   }
 }

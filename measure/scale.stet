@@ -15,5 +15,20 @@ pub fn scaled_gap(from: F64, to: F64, scale: F64) -> F64 {
 }
 
 pub fn scaled_step(from: Point, to: Point, scale: F64) -> Point {
+  if scale == 1.0 { return to - from }  // Even multiplying by 1 is slow for a float under 1e-308.
   Point { x: scaled_gap(from.x, to.x, scale), y: scaled_gap(from.y, to.y, scale) }
+}
+
+// Drops a step's x or y if it's tiny, and the other is at least 1e30 times as large. A curve that
+// settles onto an axis has such steps, and a product that's under 1e-308 is very slow to work out.
+pub fn trimmed(step: Point) -> Point {
+  (x, y) = (step.x.abs(), step.y.abs())
+  if (if x < y { x } else { y }) >= 1e-130 { return step }
+  if x > 1e-100 {
+    Point { ..step, y: 0.0 }
+  } else if y > 1e-100 {
+    Point { ..step, x: 0.0 }
+  } else {
+    step
+  }
 }

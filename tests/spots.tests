@@ -135,3 +135,17 @@ test "on a piece of my own, at any size, a spot is where tracing puts it, and he
   ahead = (whole.spot(distance + step).point - spot.point) / step
   expect is_near(heading(spot), behind, 0.01) or is_near(heading(spot), ahead, 0.01)
 }
+
+test "a step that's tiny along both axes still gives its direction" {
+  (size, length) = (each(1e-90, 1e-120, 1e-140, 1e-300), each(1.0, 1e-95))
+  piece = piece_of([(0.0, 0.0), (3.0 * size, 4.0 * size), (length, 0.0), (length, 0.0)])
+  expect measured([piece]).spot(0).direction is some(heading)
+    and is_near(heading, point(0.6, 0.8), 1e-15)
+}
+
+test "a line that's barely off an axis keeps its slope" {
+  rise = each(1e-20, 1e-120)
+  middle = measured(hobby.open_curve([Knot(0, 0), Knot(1, rise)])).spot(0.5)
+  expect (middle.point.y / rise).is_near(0.5, 1e-9)
+  expect middle.direction is some(heading) and (heading.y / rise).is_near(1.0, 1e-9)
+}
