@@ -37,6 +37,10 @@ pub fn Polynomial.negated(self) -> Polynomial {
 // of the next, so this works up from the last.
 fn Polynomial.turning_points(self) -> List<F64> {
   var points: List<F64> = [1.0]
+
+  // Most pieces head steadily out of a node, and need no search.
+  if @coefficients[..=@degree].is_sorted() { return points }
+
   for order in reverse 1..@degree {
     slope = @derivative(order)
     var crossings = List<F64>(), low = 0.0
