@@ -105,5 +105,5 @@ fn mix_coordinate(from: F64, to: F64, step: F64, t: F64) -> F64 {
   claim if from.is_finite() and to.is_finite() and 0.0 < t < 1.0 { result.is_finite() }
 
   mixed = if step.is_finite() { from + step * t } else { from * (1.0 - t) + to * t }
-  mixed.clamp(min(from, to), max(from, to))
+  if from < to { mixed.clamp(from, to) } else { mixed.clamp(to, from) }
 }
