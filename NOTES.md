@@ -1,8 +1,7 @@
 # Notes
 
 ## Open questions about the spec
-1. Should a straight mark beat a pin at one of its ends that points another way? The stretch can't be straight and keep rule 3, so today the pin wins, and the stretch bends to meet it. For a line with a chosen direction beyond it, give the point twice and pin the outer copy.
-2. Should two straight stretches that meet at an angle make a corner by themselves? They can't both be straight and keep rule 2, so today the second bends to flow out of the first. For two lines, make the knot between them a corner.
+1. Should a knot that floats put just outside a circle, but that's within the rounding of its edge, count as a gap between two nodes? It can't always do so and keep rule 10, so today it doesn't. The curve is still cut at that knot, but if it then stays on that edge until it's in the other node, nothing is left.
 
 ## Rules that must always hold
 1. The curve goes through my points: each is an endpoint, unchanged and in order, with exactly one piece between consecutive points, even where they count as a repeat.
@@ -13,7 +12,7 @@
 6. I never get a NaN or an infinity. Drawing refuses an invalid knot with the reason, and a curve in which a handle or a distance is too large for a float, and nothing else. Measuring refuses only what README.md lists.
 7. A part lies on the curve that it came from, and has no kink that the curve didn't have, however near a knot I cut.
 8. On an open path, edits after a pin change no distance, spot or part short of that pin, bit for bit.
-9. A stretch that I mark straight is a line, and the curve flows into it and out of it as if I'd pinned the line's direction there. It gives way only to rules 2 and 3, as the open questions say.
+9. A stretch that I mark straight is a line, and the curve flows into it and out of it as if I'd pinned the line's direction there. It gives way only to rules 2 and 3: a pin beats a mark, and two marked stretches make no corner by themselves.
 10. Rounding along a node's edge never counts as leaving it, and nothing is left where the curve passes between two nodes at a point where they touch.
 
 Rules 2, 3, 7 and 9 stop at a piece whose coordinates are all under about 1e-308, and so does the accuracy of its length and spots. Floats there are 5e-324 apart, so if it's also very short or very tight, rounding can turn its handles or put them on its points: (-5e-324, 0), (0, 0), (0, 5e-324) has a right angle, yet no repeat.
@@ -46,5 +45,5 @@ Rules 2, 3, 7 and 9 stop at a piece whose coordinates are all under about 1e-308
 - A cut never brings the handle at a knot closer to it than a third of "very near". At the cut itself, a handle that's closer than a twentieth of the limit for a repeat is put on its endpoint, so a part that short is a repeat's piece or a straight line.
 - Between nodes, a closed curve starts and ends at its first knot. With no node, I get the part from 0 to the length.
 - Each knot is in a node or not as floats say. Between knots, a curve that's past a box's side by less than about 1e-15 of its piece's largest coordinate, whether x or y, is still on that side. The handles count among those coordinates. A curve that goes further has left, however briefly, and is cut where it crossed that side. A circle's edge is known to about 1e-15 of its own numbers, which shows only if they're over a million times the curve's size.
-- Nothing is left between two nodes unless some of the curve is clear of both, by more than that rounding. So their size and the curve's slant don't matter where they touch, and a real gap, or a curve that goes round outside them, keeps its part. A knot that's outside a box is clear of it, but one that's on a circle's edge but for rounding isn't.
+- Nothing is left between two nodes unless some of the curve is clear of both, by more than that rounding. So their size and the curve's slant don't matter where they touch, and a real gap, or a curve that goes round outside them, keeps its part. A knot that's outside a box is clear of it, however near.
 - Nothing is left, either, if less of the curve is clear of both nodes than 1e-14 of its length or of its first point's coordinates.

@@ -35,6 +35,7 @@ fn main() {
 - A racetrack is `closed_curve([Knot(0, 0).straight(), Knot(100, 0), Knot(100, 60).straight(), Knot(0, 60)])`. The stretches beyond a line are drawn as if you'd pinned its direction at its ends, but beyond a corner or a repeat the curve is free. A line's handles are where they'd be between two corners, with the same tension.
 - The mark replaces nothing else on the knot, and nothing that you set later removes it. On a closed path, the last knot's mark is for the stretch back to the first. On an open path's last knot, or on a repeat's own stretch, it does nothing.
 - A mark never overrides a pin or makes a kink, so a marked stretch bends in two cases. It follows a pin at either end that points another way. And if two marked stretches meet at an angle, the second flows out of the first. For two lines, make the knot between them a `corner()`.
+- A closed path of two points with one straight mark is flat, and not a D: its other stretch runs back along the line, past both ends. For a D, add a point for the bulge, and make the line's ends corners, as in `closed_curve([Knot(0, 0).corner().straight(), Knot(100, 0).corner(), Knot(50, 50)])`.
 - Two consecutive points are a *repeat* if they're equal, or if their x's and their y's each differ by less than 1e-12 times the largest of their four coordinates, ignoring signs. So 0.3 and 0.1 + 0.2 count as the same. Each pair is judged by itself, and on a closed path the last point and the first are a pair.
 - That limit can be wrong both ways. Far from the origin, points that were meant to differ can count as a repeat, as (1e13, 0) and (1e13, 5) do. Right beside the origin, points that differ only by rounding may not, as with (0, 0) and (0, 1e-15). The curve then steers along the tiny step between them, so merge those first.
 - A repeat acts as a corner. Both points stay as you gave them, and their piece goes from one to the other with each handle on its own endpoint. Pin the two copies differently for a corner whose directions you choose. A pin steers only its own copy's side, so a pin on the outer copy of a repeated end point does nothing.
@@ -75,12 +76,14 @@ fn main() {
 | `curve.spot(distance)` | Returns the `point` there, and the `direction` as a vector of length 1. Only a curve of length 0 has none. |
 | `curve.part(from, to)` | Returns the pieces from one distance to the other. |
 | `curve.between(start: node, end: node)` | Returns the part from where the curve first leaves the start's node to where it last enters the end's, or no pieces if nothing is left. An end stays as it is if you leave its node out, or if it isn't in it. |
-| `circle(x, y, radius)`, `box(least_x, least_y, greatest_x, greatest_y)` | A `Node`, which includes its edge. |
+| `circle(x, y, radius)`, `box(least_x, least_y, greatest_x, greatest_y)` | A `Node`, which includes its edge. A curve that runs along that edge hasn't left, and nothing is left where it passes between two nodes at a point where they touch. |
 
 - On an open curve, a distance beyond an end counts as that end. On a closed curve, distances wrap round both ways, and a part may run through the first knot, for one lap at most.
 - At a corner or a repeat, a spot has the point and direction with which the curve leaves. At an open curve's end, it has those with which it arrives. Where a piece stops and doubles back, it may have either direction.
 - A part starts and ends exactly on the spots at its two distances, except that at a repeat it ends on the copy where it arrives. Only its first and last pieces may be cut. The others are kept bit for bit, but repeats' pieces at its very ends are left out. A part of no length is one piece that stays at the spot.
+- At a repeat whose copies differ, such as 0.3 and 0.1 + 0.2, the parts on its two sides don't join exactly, and a whole lap from there doesn't close. Measuring them as one curve, or as a loop, is refused with `gap`. Give both copies the very same numbers, and don't list a closed path's first point again at its end.
 - Lengths and points are right to 1e-9 of the curve's length, or to the limit for a repeat if that's more. A spot that's well within that of a knot is put on the knot, so that a cut can't leave a sliver with a kink. NOTES.md has the details.
+- A spot that's put on a corner from just short of it has the arriving direction. That can happen at a corner's distance plus a lap, which is rounded. For the leaving direction, ask at the corner's own distance from `knot_distances()`, with no laps added.
 - These calls fail with a `MeasureProblem`. Measuring refuses a piece with a number that isn't finite (`bad_piece`), a piece that doesn't start exactly where the one before it ends (`gap`), and a length that's too large for a float (`too_long`). The others refuse a number that isn't finite (`not_finite`), a second distance below the first (`backward`), a `negative_radius`, an `inverted_box`, and a curve with `no_knots`.
 - Measuring takes time in step with the number of pieces. A million gentle ones take about 0.2 seconds, or 0.4 at a tension of 0.75, and a million spots on them 1.5 seconds, on an axis or off it. If every piece is very tight or doubles back, that's up to about 12 and 7 seconds.
 

@@ -1,4 +1,5 @@
 # Reviews
+Both bugs below, and the slow line, have since been fixed. The owner has kept each of the other cases as it is.
 
 ## 2027-01-07, after the straight mark (9946535)
 I found one small bug, in `between`, and none in drawing, lengths, spots or parts.
