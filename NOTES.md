@@ -44,6 +44,6 @@ Rules 2, 3, 7 and 9 stop at a piece whose coordinates are all under about 1e-308
 - So a spot just short of a repeat is on the copy where the curve arrives. If the copies differ, a part from there starts with the repeat's piece, since it has to start on that spot. A part that ends just past a repeat ends on the copy where it arrives.
 - A cut never brings the handle at a knot closer to it than a third of "very near". At the cut itself, a handle that's closer than a twentieth of the limit for a repeat is put on its endpoint, so a part that short is a repeat's piece or a straight line.
 - Between nodes, a closed curve starts and ends at its first knot. With no node, I get the part from 0 to the length.
-- Each knot is in a node or not as floats say. Between knots, a curve that's past a box's side by less than about 1e-15 of its piece's largest coordinate, whether x or y, is still on that side. The handles count among those coordinates. A curve that goes further has left, however briefly, and is cut where it crossed that side. A circle's edge is known to about 1e-15 of its own numbers, which shows only if they're over a million times the curve's size.
-- Nothing is left between two nodes unless some of the curve is clear of both, by more than that rounding. So their size and the curve's slant don't matter where they touch, and a real gap, or a curve that goes round outside them, keeps its part. A knot that's outside a box is clear of it, however near.
-- Nothing is left, either, if less of the curve is clear of both nodes than 1e-14 of its length or of its first point's coordinates.
+- Each knot is in a node or not as floats say. Between knots, a curve that's past a box's side by less than about 1e-15 of its piece's largest coordinate, whether x or y, is still on that side. The handles count among those coordinates. A curve that goes further has left, however briefly, and is cut where it crossed that side. A circle's edge is known to about 1e-15 of its own numbers, which shows only if they're over a million times the curve's size, or the curve crosses at a shallow slant.
+- Nothing is left between two nodes unless some of the curve between the two cuts is clear of both edges, by more than that rounding. So their size and the curve's slant don't matter where they touch, and a real gap, or a curve that goes round outside them, keeps its part. A knot that's outside a box is clear of it, however near.
+- Nothing is left, either, if less of the curve is clear of both edges than 1e-14 of its length or of its first point's coordinates.

@@ -142,7 +142,7 @@ pub fn MeasuredCurve.between(self, start: Node? = none, end: Node? = none) -> Li
   @part(from.edge, to.edge)
 }
 
-// The distance at which the curve crosses a node's edge, and the nearest one outside the node at
+// The distance at which the curve crosses a node's edge, and the nearest one toward the part at
 // which it's further from that edge than rounding could account for.
 type Crossing { edge: F64, clear: F64 }
 
