@@ -120,7 +120,7 @@ test "a level pin gives handles that are exactly level" {
   expect pieces[2].start_handle.y == 90.0 and pieces[2].start_handle.x < 40.0
 }
 
-test "pinning the direction that the curve already has changes nothing" {
+test "pinning the curve's own direction changes nothing, within half a turn of its stretches" {
   var knots = manual_knots()
   free = open_curve(knots)
   at = each(0..4)
@@ -128,6 +128,19 @@ test "pinning the direction that the curve already has changes nothing" {
   knots[at] = knots[at].pinned(direction.x, direction.y)
   handles = free.map(p => [p.start_handle.x, p.start_handle.y, p.end_handle.x, p.end_handle.y])
   expect_handles(open_curve(knots), handles, 1e-12)
+}
+
+test "pinning the curve's own direction redraws it, if that's over half a turn from its stretch" {
+  var knots = [Knot(80, 60), Knot(70, 60), Knot(90, 90), Knot(20, 10)]
+  free = open_curve(knots)
+  expect_handles(free[2..], [[382.3219, 398.7846, -247.2482, -320.7241]], 5e-5)
+
+  whole = measure_open(free)
+  direction = whole.spot(whole.length()).direction else panic("the end has no direction")
+  expect helpers.is_near(direction, Point { x: 0.6285, y: 0.7778 }, 5e-5)
+
+  knots[3] = knots[3].pinned(direction.x, direction.y)
+  expect_handles(open_curve(knots)[2..], [[55.959, 449.3419, -247.2482, -320.7241]], 5e-5)
 }
 
 test "handles stop at four chords when both pins point backward" {
@@ -320,4 +333,17 @@ test message {
   :bad_direction(0) => "knot 0 needs a pinned direction that is finite and isn't zero"
   :bad_tension(1)   => "knot 1 needs a finite tension of at least 0.75"
   :overflow         => "the curve is too large for 64-bit floats"
+}
+
+fn measure_message(problem: MeasureProblem) -> Text { "{problem}" }
+
+test measure_message {
+  :bad_piece(2)    => "piece 2 needs finite coordinates"
+  :gap(3)          => "piece 3 doesn't start where the one before it ends"
+  :too_long        => "the curve's length is too large for a 64-bit float"
+  :not_finite      => "a distance, or a number in a node, has to be finite"
+  :backward        => "a part's second distance can't be below its first"
+  :negative_radius => "a circle's radius can't be negative"
+  :inverted_box    => "a box's least x or y can't be above its greatest"
+  :no_knots        => "a curve with no knots has no spots or parts"
 }

@@ -1,8 +1,9 @@
 import hobby { Knot, Node, Piece, Point, box, circle }
+import math { tau }
 
 import ./helpers { Sketch, curve, is_near, knots_at, knots_of }
 import ./tracing {
-  bent_line, expect_piece, measured, moved, piece_of, point, ring, teardrop, two_repeats,
+  bent_line, expect_piece, measured, moved, piece_of, point, racetrack, ring, teardrop, two_repeats,
 }
 
 fn arch() -> List<Piece> { hobby.open_curve([Knot(0, 0), Knot(100, 60), Knot(200, 0)]) }
@@ -70,6 +71,17 @@ test "a curve that goes round outside two nodes that touch keeps its part" {
   expect_ends(part, point(24.9917, 43.3061), point(75.0083, 43.3061), 5e-5)
 }
 
+test "a curve that traces a circle leaves nothing outside it, but one that bulges keeps its part" {
+  node = circle(0, 0, 100)
+  knots = List.filled_by(1000, at => {
+    angle = tau * F64(at) / 1000.0
+    Knot(100.0 * angle.cos(), 100.0 * angle.sin())
+  })
+
+  expect measured(hobby.closed_curve(knots), true).between(node, node).is_empty()
+  expect measured(ring(), true).between(node, node) == ring()
+}
+
 test "an end that has no node, or isn't in it, stays as it is" {
   whole = measured(arch())
   expect whole.between(start: circle(500, 0, 10)) == arch()
@@ -131,6 +143,12 @@ test "a curve that runs along the side of the end's box has entered it" {
   pieces = hobby.open_curve([Knot(100, 0), Knot(0, 0).pinned(-1, 1.2246467991473532e-16)])
   part = measured(pieces).between(end: each(box(-30, 0, 30, 20), box(-30, -20, 30, 0)))
   expect_line(part, point(100, 0), point(30, 0))
+}
+
+test "a racetrack that begins along a box's side is cut at that side's end" {
+  part = measured(racetrack(), true).between(box(-10, -10, 40, 0), circle(0, 0, 30))
+  expect part.size == 4 and measured(part).length().is_near(318.7173, 5e-5)
+  expect_ends(part, point(40, 0), point(-26.1871, 14.6368), 5e-5)
 }
 
 test "a curve that goes to and fro along a box's side never leaves it" {
@@ -203,6 +221,15 @@ test "a bad node is refused, even if nothing would be left" {
   expect measured(arch()).between(start: node) fails found and found == problem
   expect measured(arch()).between(circle(0, 0, 999), node) fails found and found == problem
   expect measured([]).between(circle(0, 0, 1)) fails :no_knots
+}
+
+test "a bad start node is reported before a bad end node, and either before a lack of knots" {
+  (line, bad_circle) = (measured(polyline([(0.0, 0.0), (1.0, 0.0)])), circle(0, 0, -1))
+  bad_box = box(2, 0, 1, 1)
+  expect line.between(bad_circle, bad_box) fails :negative_radius
+  expect line.between(bad_box, bad_circle) fails :inverted_box
+  expect measured([]).between(end: bad_box) fails :inverted_box
+  expect measured([]).between() fails :no_knots
 }
 
 // How far a point is outside a node, which is negative if it's inside.

@@ -3,7 +3,7 @@ import hobby { Knot, Piece, Point }
 import ./helpers { Mark, Sketch, curve, is_near, is_repeat, knots_of }
 import ./tracing {
   GridPiece, bent_line, doubling_back, expect_piece, measured, moved, piece_of, piece_on, point,
-  ring, share_of, spiral, two_repeats,
+  racetrack, ring, share_of, spiral, two_repeats,
 }
 
 fn staying_at(at: Point) -> List<Piece> {
@@ -36,6 +36,17 @@ test "a part of a closed curve may run through the first knot" {
   expect part.size == 2
   expect_piece(part[0], [(87.7791, -47.9437), (95.5704, -33.709), (100.0, -17.3718), (100.0, 0.0)])
   expect_piece(part[1], [(100.0, 0.0), (100.0, 17.3718), (95.5704, 33.709), (87.7791, 47.9437)])
+}
+
+test "a part of a closed curve may be laps ahead of its start, or laps behind" {
+  (from, to, start, end) = each(
+    (800.0, 850.0, point(19.4022, 0), point(69.4022, 0)),
+    (-440.0, -400.0, point(-29.933, 32.1249), point(-9.5813, 1.2977)),
+  )
+
+  part = measured(racetrack(), true).part(from, to)
+  expect part.size == 1 and measured(part).length().is_near(to - from, 5e-5)
+  expect is_near(part[0].start, start, 5e-5) and is_near(part[0].end, end, 5e-5)
 }
 
 test "a part of a closed curve stops after one lap" {

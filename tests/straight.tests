@@ -111,6 +111,18 @@ test "where two marked stretches meet at an angle, the second bends to flow out 
     == open_curve([Knot(0, 0), Knot(3, 0).pinned(1, 0), Knot(3, 3).pinned(0, 1), Knot(0, 6)])
 }
 
+test "a square that's marked on every side bends on every side, unless its knots are corners" {
+  knots = [Knot(0, 0), Knot(100, 0), Knot(100, 100), Knot(0, 100)].map(knot => knot.straight())
+  bent = closed_curve(knots)
+  expect bent.all(p => (p.end - p.start).cross(p.start_handle - p.start).abs() > 1.0)
+  expect_handles(bent[..1], [[0.0, -50.3724, 60.6186, 0.0]], 5e-5)
+  expect hobby.measure_closed(bent).length().is_near(474.3175, 5e-5)
+
+  square = closed_curve(knots.map(knot => knot.corner()))
+  expect square.all(p => (p.end - p.start).cross(p.start_handle - p.start) == 0.0)
+  expect hobby.measure_closed(square).length() == 400.0
+}
+
 test "both are straight if they're in line, or meet at a corner" {
   in_line = open_curve([Knot(0, 0).straight(), Knot(3, 3).straight(), Knot(9, 9), Knot(9, 0)])
   expect_handles(in_line[..2], [[1.0, 1.0, 2.0, 2.0], [5.0, 5.0, 7.0, 7.0]], 1e-14)

@@ -34,6 +34,10 @@ pub fn ring() -> List<Piece> {
   hobby.closed_curve([Knot(100, 0), Knot(0, 100), Knot(-100, 0), Knot(0, -100)])
 }
 
+pub fn racetrack() -> List<Piece> {
+  hobby.closed_curve([Knot(0, 0).straight(), Knot(100, 0), Knot(100, 60).straight(), Knot(0, 60)])
+}
+
 pub fn two_repeats() -> List<Piece> {
   hobby.open_curve([Knot(0, 0), Knot(100, 0), Knot(100, 0), Knot(100, 50), Knot(100, 50)])
 }
