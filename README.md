@@ -22,6 +22,15 @@ fn main() {
 }
 ```
 
+It prints:
+
+```text
+(0.0, 0.0) (28.5, -11.9) (60.0, 9.1) (60.0, 40.0)
+(60.0, 40.0) (60.0, 67.1) (59.8, 97.5) (40.0, 90.0)
+(40.0, 90.0) (34.3, 87.9) (14.2, 74.4) (10.0, 70.0)
+(10.0, 70.0) (16.7, 63.3) (23.3, 56.7) (30.0, 50.0)
+```
+
 | Call | What it does |
 |-|-|
 | `open_curve(knots)` | Returns the pieces from the first knot to the last. Piece i goes from knot i to knot i + 1. |
@@ -67,6 +76,13 @@ fn main() {
     Console.print(corners.map(p => "({p.x.to_fixed(1)}, {p.y.to_fixed(1)})").join(" "))
   }
 }
+```
+
+It prints the label's place, and the arrowhead's corners:
+
+```text
+The label goes at (96.4, 59.9).
+(185.9, 20.6) (182.9, 28.6) (178.4, 24.7)
 ```
 
 | Call | What it does |
