@@ -17,13 +17,13 @@ pub fn MeasuredCurve.between(self, start: Node? = none, end: Node? = none) -> Li
 
   var from = Crossing { edge: 0.0, clear: 0.0 }, cuts = 0
   if start is some(node) and contains(node, @pieces[0].start) {
-    from = @first_exit(node) else return []
+    from = Walk { curve: self, is_backward: false }.first_exit(node) else return []
     cuts += 1
   }
 
   var to = Crossing { edge: @length(), clear: @length() }
   if end is some(node) and contains(node, @pieces[@pieces.size - 1].end) {
-    to = @last_entry(node) else return []
+    to = Walk { curve: self, is_backward: true }.first_exit(node) else return []
     cuts += 1
   }
 
@@ -41,52 +41,61 @@ pub fn MeasuredCurve.between(self, start: Node? = none, end: Node? = none) -> Li
 // which it's further from that edge than rounding could account for.
 type Crossing { edge: F64, clear: F64 }
 
-fn MeasuredCurve.first_exit(self, node: Node) -> Crossing? {
-  for at, piece in @pieces {
-    if exit_from(node, piece) is some(exit) {
-      clear = if exit.clear < 1.0 { @distance_to(at, exit.clear) } else { @clear_after(node, at) }
-      return Crossing { edge: @distance_to(at, exit.start), clear }
+// A curve as it's followed from one of its ends. Walking backward, the pieces come last to first
+// and each is reversed, so the walk's first exit from a node is the curve's last entry into it.
+type Walk { curve: read MeasuredCurve, is_backward: Bool }
+
+// Returns where a walk that starts in the node first leaves it, if it does.
+fn Walk.first_exit(self, node: Node) -> Crossing? {
+  for step in 0..@curve.pieces.size {
+    if exit_from(node, @piece(step)) is some(exit) {
+      clear = if exit.clear < 1.0 { @distance(step, exit.clear) } else { @clear_after(node, step) }
+      return Crossing { edge: @distance(step, exit.start), clear }
     }
   }
 
   none
 }
 
-fn MeasuredCurve.last_entry(self, node: Node) -> Crossing? {
-  for at, piece in reverse @pieces {
-    if exit_from(node, reversed(piece)) is some(exit) {
-      t = 1.0 - exit.clear
-      clear = if t > 0.0 { @distance_to(at, t) } else { @clear_before(node, at) }
-      return Crossing { edge: @distance_to(at, 1.0 - exit.start), clear }
-    }
+// Returns the distance at which a later piece gets clear of the node's edge, or else where the walk
+// ends.
+fn Walk.clear_after(self, node: Node, leaving: Size) -> F64 {
+  for step in leaving + 1..@curve.pieces.size {
+    if off_edge(node, @piece(step)) is some(t) { return @distance(step, t) }
   }
 
-  none
+  if @is_backward { 0.0 } else { @curve.length() }
 }
 
-// A curve that leaves at the end of a piece may be on the edge for some pieces more.
-fn MeasuredCurve.clear_after(self, node: Node, leaving: Size) -> F64 {
-  for at in leaving + 1..@pieces.size {
-    if off_edge(node, @pieces[at]) is some(t) { return @distance_to(at, t) }
+// Returns the piece that the walk meets after it has passed `step` others.
+fn Walk.piece(self, step: Size) -> Piece {
+  require step < @curve.pieces.size
+
+  if @is_backward {
+    reversed(@curve.pieces[@curve.pieces.size - 1 - step])
+  } else {
+    @curve.pieces[step]
   }
-
-  @length()
 }
 
-fn MeasuredCurve.clear_before(self, node: Node, entering: Size) -> F64 {
-  require entering < @pieces.size
+// Returns the distance of a `t` on that piece. It counts from the curve's start, in either walk.
+fn Walk.distance(self, step: Size, t: F64) -> F64 {
+  require step < @curve.pieces.size
 
-  for at in reverse 0..entering {
-    if off_edge(node, reversed(@pieces[at])) is some(t) { return @distance_to(at, 1.0 - t) }
+  if @is_backward {
+    @curve.distance_to(@curve.pieces.size - 1 - step, 1.0 - t)
+  } else {
+    @curve.distance_to(step, t)
   }
-
-  0.0
 }
 
-// A repeat's piece counts as 0, even if its ends differ.
 fn MeasuredCurve.distance_to(self, at: Size, t: F64) -> F64 {
   require at < @pieces.size
 
+  // A knot's distance is tallied, so it can differ by rounding from the sum below. A cut at the
+  // last knot has to be at exactly the curve's length, or a dot would be left after it.
   if t == 1.0 { return @distances[at + 1] }
+
+  // Nor may the sum pass the next knot. In a repeat's piece, which counts as 0, it would.
   min(@distances[at] + Motion(@pieces[at]).length_to(t), @distances[at + 1])
 }
