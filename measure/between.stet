@@ -37,10 +37,6 @@ pub fn MeasuredCurve.between(self, start: Node? = none, end: Node? = none) -> Li
   @part(from.edge, to.edge)
 }
 
-// The distance at which the curve crosses a node's edge, and the nearest one toward the part at
-// which it's further from that edge than rounding could account for.
-type Crossing { edge: F64, clear: F64 }
-
 // A curve as it's followed from one of its ends. Walking backward, the pieces come last to first
 // and each is reversed, so the walk's first exit from a node is the curve's last entry into it.
 type Walk { curve: read MeasuredCurve, is_backward: Bool }
@@ -48,10 +44,13 @@ type Walk { curve: read MeasuredCurve, is_backward: Bool }
 // Returns where a walk that starts in the node first leaves it, if it does.
 fn Walk.first_exit(self, node: Node) -> Crossing? {
   for step in 0..@curve.pieces.size {
-    if exit_from(node, @piece(step)) is some(exit) {
-      clear = if exit.clear < 1.0 { @distance(step, exit.clear) } else { @clear_after(node, step) }
-      return Crossing { edge: @distance(step, exit.start), clear }
+    (t, clear) = match exit_from(node, @piece(step)) {
+      :stays => continue
+      :clears(crossing) => (crossing.edge, @distance(step, crossing.clear))
+      :lingers(edge) => (edge, @clear_after(node, step))
     }
+
+    return Crossing { edge: @distance(step, t), clear }
   }
 
   none

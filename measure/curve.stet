@@ -7,6 +7,7 @@ import ../solver/plane { resolution }
 import ./bezier { controls_of, cut, dot_at, is_dot, point_at, reversed }
 import ./motion { Motion }
 import ./node { check_node, contains, exit_from, off_edge }
+import ./polynomial { Crossing }
 import ./scale { trimmed }
 
 // `distances` has the distance at which each piece starts, and then the length.

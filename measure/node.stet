@@ -2,11 +2,11 @@
 import ../hobby { MeasureProblem, Node, Piece }
 import ../solver/plane { Point }
 import ./bezier { controls_of }
-import ./polynomial { Polynomial, Rise }
+import ./polynomial { Crossing, Polynomial }
 import ./scale { scale_for, scaled_gap, scaled_step }
 
 // A piece that only touches an edge can seem to pass it by this share of its coordinates.
-const rounding = 1e-15
+const rounding_share = 1e-15
 
 pub fn check_node(node: Node) fails MeasureProblem {
   match node {
@@ -28,24 +28,33 @@ pub fn contains(node: Node, point: Point) -> Bool {
   }
 }
 
-// Returns where a piece that starts in the node first leaves it, if it does.
-pub fn exit_from(node: Node, piece: Piece) -> Rise? {
+// What a piece that starts in a node does.
+pub type Exit =
+  | stays
+  // It leaves, and is clear of the edge before its end.
+  | clears(Crossing)
+  // It leaves at this `t`, but isn't clear of the edge before its end. The curve may be on that
+  // edge for some pieces more.
+  | lingers(F64)
+
+pub fn exit_from(node: Node, piece: Piece) -> Exit {
   // A node is convex, and a piece stays among its control points.
   controls = controls_of(piece)
-  if controls.all(point => contains(node, point)) { return none }
+  if controls.all(point => contains(node, point)) { return :stays }
 
-  exit = match node {
+  found = match node {
     :circle(center, radius) => {
       (excess, slack) = excess_over_circle(controls, center, radius)
-      excess.first_rise(slack)
+      excess.first_crossing(slack)
     }
     :box(least, greatest) => exit_from_box(controls, least, greatest)
   }
 
-  if exit is none and not contains(node, piece.end) {
-    Rise { start: 1.0, clear: 1.0 }
-  } else {
-    exit
+  match found {
+    some(crossing) if crossing.clear < 1.0 => :clears(crossing)
+    some(crossing) => :lingers(crossing.edge)
+    // A knot that's outside has left, even if rounding could account for it.
+    none => if contains(node, piece.end) { :stays } else { :lingers(1.0) }
   }
 }
 
@@ -54,10 +63,10 @@ pub fn exit_from(node: Node, piece: Piece) -> Rise? {
 pub fn off_edge(node: Node, piece: Piece) -> F64? {
   :circle(center, radius) = node else return 0.0
   (excess, slack) = excess_over_circle(controls_of(piece), center, radius)
-  [excess, excess.negated()].filter_map(side => side.first_rise(slack)?.clear).min_by(t => t)
+  [excess, excess.negated()].filter_map(side => side.first_crossing(slack)?.clear).min_by(t => t)
 }
 
-fn exit_from_box(controls: [Point; 4], least: Point, greatest: Point) -> Rise? {
+fn exit_from_box(controls: [Point; 4], least: Point, greatest: Point) -> Crossing? {
   // A handle is put along a rounded direction, so its x has rounding from the y's, and the reverse.
   [a, b, c, d] = controls
   largest = a.abs().max(b.abs()).max(c.abs()).max(d.abs()).max_abs_component()
@@ -73,14 +82,14 @@ fn exit_from_box(controls: [Point; 4], least: Point, greatest: Point) -> Rise? {
 }
 
 // Returns where one coordinate of a piece first goes above an edge.
-fn exit_over(controls: [F64; 4], edge: F64, largest: F64) -> Rise? {
+fn exit_over(controls: [F64; 4], edge: F64, largest: F64) -> Crossing? {
   var furthest = 0.0
   for control in controls { furthest = max(furthest, (control - edge).abs()) }
 
   scale = scale_for(furthest)
   var coefficients = [0.0; 7]
   for at, control in controls { coefficients[at] = scaled_gap(edge, control, scale) }
-  Polynomial { coefficients, degree: 3 }.first_rise(rounding * (largest * scale))
+  Polynomial { coefficients, degree: 3 }.first_crossing(rounding_share * (largest * scale))
 }
 
 // Returns a polynomial that's above 0 where a piece is outside, and how much of it may be rounding.
@@ -106,7 +115,7 @@ fn excess_over_circle(controls: [Point; 4], center: Point, radius: F64) -> (Poly
   ]
 
   reach = radius * scale
-  margin = rounding * (center.max_abs_component() * scale + reach)
+  margin = rounding_share * (center.max_abs_component() * scale + reach)
   for edit coefficient in coefficients { coefficient -= reach * reach }
   (Polynomial { coefficients, degree: 6 }, margin * (2.0 * reach + margin))
 }

@@ -6,19 +6,20 @@ pub type Degree = Int where 0 <= it <= 6
 // Only the coefficients up to the degree are used.
 pub data Polynomial { coefficients: [F64; 7], degree: Degree }
 
-// A polynomial goes above 0 at `start`, and is above what rounding could account for by `clear`.
-pub data Rise { start: F64, clear: F64 }
+// Something passes a limit at `edge`, and by `clear` it's further past than rounding could account
+// for. On a polynomial or a piece these are `t`s, and on a whole curve they're distances.
+pub data Crossing { edge: F64, clear: F64 }
 
-// Returns its first rise to more than `slack`. Between its turning points it goes only one way, so
-// no rise is missed, however brief.
-pub fn Polynomial.first_rise(self, slack: F64) -> Rise? {
+// Returns where it first crosses 0 on its way to more than `slack`. Between its turning points it
+// goes only one way, so no crossing is missed, however brief.
+pub fn Polynomial.first_crossing(self, slack: F64) -> Crossing? {
   if @coefficients[..=@degree].all(coefficient => coefficient <= slack) { return none }
 
   var low = 0.0
   for high in @turning_points() {
     if @value(high) > slack {
-      start = if @value(low) > 0.0 { low } else { @crossing(low, high) }
-      return Rise { start, clear: @passing(slack, start, high) }
+      edge = if @value(low) > 0.0 { low } else { @root(low, high) }
+      return Crossing { edge, clear: @passing(slack, edge, high) }
     }
 
     low = high
@@ -33,7 +34,7 @@ pub fn Polynomial.negated(self) -> Polynomial {
   Polynomial { ..self, coefficients }
 }
 
-// Returns them in order, and then 1. Each derivative crosses 0 at most once between the crossings
+// Returns them in order, and then 1. Each derivative crosses 0 at most once between the roots
 // of the next, so this works up from the last.
 fn Polynomial.turning_points(self) -> List<F64> {
   var points: List<F64> = [1.0]
@@ -43,16 +44,14 @@ fn Polynomial.turning_points(self) -> List<F64> {
 
   for order in reverse 1..@degree {
     slope = @derivative(order)
-    var crossings = List<F64>(), low = 0.0
+    var roots = List<F64>(), low = 0.0
     for high in points {
-      if (slope.value(low) > 0.0) != (slope.value(high) > 0.0) {
-        crossings.push(slope.crossing(low, high))
-      }
+      if (slope.value(low) > 0.0) != (slope.value(high) > 0.0) { roots.push(slope.root(low, high)) }
 
       low = high
     }
 
-    points = crossings + [1.0]
+    points = roots + [1.0]
   }
 
   points
@@ -80,7 +79,7 @@ fn Polynomial.value(self, t: F64) -> F64 {
 }
 
 // It has to be above 0 at just one of the two ends.
-fn Polynomial.crossing(self, from: F64, to: F64) -> F64 {
+fn Polynomial.root(self, from: F64, to: F64) -> F64 {
   ends_above = @value(to) > 0.0
   var low = from, high = to
   for _ in 0..54 {
