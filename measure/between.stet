@@ -15,31 +15,51 @@ pub fn MeasuredCurve.between(self, start: Node? = none, end: Node? = none) -> Li
   if end is some(node) { check_node(node) }
   if @pieces.is_empty() { fail :no_knots }
 
-  var from = Crossing { edge: 0.0, clear: 0.0 }, cuts = 0
-  if start is some(node) and contains(node, @pieces[0].start) {
-    from = Walk { curve: self, is_backward: false }.first_exit(node) else return []
-    cuts += 1
+  (from, to) = @range_between(start, end) else return []
+  @part(from, to)
+}
+
+// Returns the distances at which that part starts and ends, or none if nothing is left.
+fn MeasuredCurve.range_between(self, start: Node?, end: Node?) -> (F64, F64)? {
+  require not @pieces.is_empty()
+
+  forward = Walk { curve: self, is_backward: false }
+  backward = Walk { curve: self, is_backward: true }
+  (from, to) = match (forward.starting_in(start), backward.starting_in(end)) {
+    // With no cut, even a curve of length 0 is left.
+    (none, none) => return (0.0, @length())
+    (some(first), none) => ((try forward.first_exit(first)).edge, @length())
+    (none, some(last)) => (0.0, (try backward.first_exit(last)).edge)
+    (some(first), some(last)) => {
+      exit = try forward.first_exit(first)
+      entry = try backward.first_exit(last)
+      if not @is_clear_between(exit, entry) { return none }
+      (exit.edge, entry.edge)
+    }
   }
 
-  var to = Crossing { edge: @length(), clear: @length() }
-  if end is some(node) and contains(node, @pieces[@pieces.size - 1].end) {
-    to = Walk { curve: self, is_backward: true }.first_exit(node) else return []
-    cuts += 1
-  }
+  if from < to { (from, to) } else { none }
+}
 
-  // Where two nodes touch, rounding may seem to leave a little between them, or at a slant a lot.
-  // So some of the curve has to be clear of both, by more than the rounding in its distances.
-  rounding = 1e-14 * max(@length(), @pieces[0].start.max_abs_component())
-  if (cuts > 0 and to.edge <= from.edge) or (cuts == 2 and to.clear - from.clear <= rounding) {
-    return []
-  }
+// Where two nodes touch, rounding may seem to leave a little between them, or at a slant a lot. So
+// some of the curve has to be clear of both, by more than the rounding in its distances.
+fn MeasuredCurve.is_clear_between(self, exit: Crossing, entry: Crossing) -> Bool {
+  require not @pieces.is_empty()
 
-  @part(from.edge, to.edge)
+  least_gap = 1e-14 * max(@length(), @pieces[0].start.max_abs_component())
+  entry.clear - exit.clear > least_gap
 }
 
 // A curve as it's followed from one of its ends. Walking backward, the pieces come last to first
 // and each is reversed, so the walk's first exit from a node is the curve's last entry into it.
 type Walk { curve: read MeasuredCurve, is_backward: Bool }
+
+// Returns the node if the walk starts in it. Any other node cuts nothing off.
+fn Walk.starting_in(self, node: Node?) -> Node? {
+  require not @curve.pieces.is_empty()
+
+  if contains(try node, @piece(0).start) { node } else { none }
+}
 
 // Returns where a walk that starts in the node first leaves it, if it does.
 fn Walk.first_exit(self, node: Node) -> Crossing? {
