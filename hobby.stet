@@ -128,7 +128,7 @@ pub fn open_curve(knots: [Knot]) -> List<Piece> fails Problem {
     succeeds and has_clear_handles(result, knots)
   }
 
-  has_marks = check_knots(knots)
+  has_marks = check_knots_and_find_marks(knots)
   pieces = if has_marks { straight.open_pieces(knots) } else { path.open_pieces(knots) }
 
   check_handles(pieces)
@@ -157,15 +157,16 @@ pub fn closed_curve(knots: [Knot]) -> List<Piece> fails Problem {
     succeeds and has_clear_handles(result, knots)
   }
 
-  has_marks = check_knots(knots)
+  has_marks = check_knots_and_find_marks(knots)
   pieces = if has_marks { straight.closed_pieces(knots) } else { path.closed_pieces(knots) }
 
   check_handles(pieces)
   pieces
 }
 
-// Returns whether any knot is marked straight, which saves a long path another pass through memory.
-fn check_knots(knots: [Knot]) -> Bool fails Problem {
+// Refuses the first invalid knot, or returns whether any is marked straight. Doing both at once
+// saves a long path another pass through memory.
+fn check_knots_and_find_marks(knots: [Knot]) -> Bool fails Problem {
   claim if succeeds { result == knots.any(knot => knot.is_straight) }
 
   var has_marks = false

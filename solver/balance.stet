@@ -51,7 +51,7 @@ pub fn run_directions(
     }
   })
 
-  prove if is_sound { tridiagonal.is_chain(rows) }
+  prove if is_sound { tridiagonal.is_stable(rows) }
   angles = tridiagonal.solve(rows)
   var directions =
     List.filled_by(angles.size, at => { turned(stretches[min(at, last)].chord, angles[at]) })

@@ -8,7 +8,7 @@ spec fn keeps_within(value: F64, slope: F64, bound: F64) -> Bool {
   0.0 <= slope <= 0.85 and value.abs() <= 200.0 and value.abs() <= bound * (1.0 - slope)
 }
 
-// What's known of row `at` once it's reduced, in a chain of that size.
+// What's known of row `at` once it's reduced, if the rows are stable.
 spec fn is_reduced(rows: [Row], at: Int, value: F64, slope: F64) -> Bool {
   0 <= at < rows.size
     and if rows[at].is_dominant() {
@@ -21,7 +21,7 @@ spec fn is_reduced(rows: [Row], at: Int, value: F64, slope: F64) -> Bool {
 }
 
 proof fn reduce(rows: [Row], at: Int, value: F64, slope: F64) {
-  require is_chain(rows), 0 <= at < rows.size
+  require is_stable(rows), 0 <= at < rows.size
   require if at == 0 {
     value == 0.0 and slope == 0.0
   } else {

@@ -9,7 +9,7 @@ pub data Row { previous: F64 = 0.0, own: F64 = 1.0, next: F64 = 0.0, total: F64 
 // effect. Rows aren't swapped, so `own` should outweigh the other two, as it does in Hobby's rows.
 pub fn solve(rows: [Row]) -> List<F64> {
   claim result.size == rows.size
-  claim if is_chain(rows) {
+  claim if is_stable(rows) {
     every x in result { x.abs() <= 3000.0 }
   }
 
@@ -21,7 +21,7 @@ pub fn solve(rows: [Row]) -> List<F64> {
   var values = List.filled(rows.size, 0.0), slopes = List.filled(rows.size, 0.0)
   var value = 0.0, slope = 0.0
   for i, row in rows {
-    invariant if is_chain(rows) {
+    invariant if is_stable(rows) {
       every at in 0..i { is_reduced(rows, at, values[at], slopes[at]) }
     }
 
@@ -29,7 +29,7 @@ pub fn solve(rows: [Row]) -> List<F64> {
       every at in 0..i { keeps_within(values[at], slopes[at], 1.05) }
     }
 
-    proof if is_chain(rows) { reduce(rows, i, value, slope) }
+    proof if is_stable(rows) { reduce(rows, i, value, slope) }
     proof if is_damped(rows) { reduce_damped(row, value, slope) }
 
     pivot = row.own - row.previous * slope
@@ -40,7 +40,7 @@ pub fn solve(rows: [Row]) -> List<F64> {
   }
 
   for i in reverse 1..rows.size {
-    invariant if is_chain(rows) {
+    invariant if is_stable(rows) {
       every at, x in values {
         if at < i - 1 {
           is_reduced(rows, at, x, slopes[at])
@@ -131,7 +131,7 @@ pub spec fn Row.is_free_end(self) -> Bool {
 }
 
 // Each row is dominant, except at a free end. Two free ends need a dominant row between them.
-pub spec fn is_chain(rows: [Row]) -> Bool {
+pub spec fn is_stable(rows: [Row]) -> Bool {
   every at, row in rows {
     row.is_dominant()
       or (at == 0 and row.is_free_start())
