@@ -2,7 +2,7 @@
 // end.
 import ../hobby { Piece }
 import ../solver/plane { Point, coincide, resolution }
-import ./scale { trimmed }
+import ./trim { trimmed }
 
 // The ends alone don't say, since a part of one piece can be a loop.
 pub fn is_dot(piece: Piece) -> Bool {
@@ -98,12 +98,15 @@ fn mix(from: Point, to: Point, t: F64) -> Point {
   }
 }
 
-// The first form keeps a level line exactly level. The step only overflows if the signs differ, and
-// then the second form can't. The true answer is between the two, so rounding isn't let past
-// either.
-fn mix_coordinate(from: F64, to: F64, step: F64, t: F64) -> F64 {
+// `trimmed_step` is `to - from`, or 0 where `trimmed` has dropped that, so that this gives `from`.
+fn mix_coordinate(from: F64, to: F64, trimmed_step: F64, t: F64) -> F64 {
   claim if from.is_finite() and to.is_finite() and 0.0 < t < 1.0 { result.is_finite() }
 
-  mixed = if step.is_finite() { from + step * t } else { from * (1.0 - t) + to * t }
+  // The first form keeps a level line exactly level. The step only overflows if the signs differ,
+  // and then the second form can't.
+  mixed = if trimmed_step.is_finite() { from + trimmed_step * t } else { from * (1.0 - t) + to * t }
+
+  // The true answer is between the two, so rounding isn't let past either. One comparison orders
+  // them, where `min` and `max` would each take several instructions to deal with NaNs.
   if from < to { mixed.clamp(from, to) } else { mixed.clamp(to, from) }
 }

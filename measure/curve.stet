@@ -8,7 +8,7 @@ import ./bezier { controls_of, cut, dot_at, is_dot, point_at, reversed }
 import ./motion { Motion }
 import ./node { check_node, contains, exit_from, off_edge }
 import ./polynomial { Crossing }
-import ./scale { trimmed }
+import ./trim { trimmed }
 
 // `distances` has the distance at which each piece starts, and then the length.
 pub type MeasuredCurve { pieces: List<Piece>, distances: List<F64>, is_closed: Bool }

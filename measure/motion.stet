@@ -1,7 +1,8 @@
 // How a point moves along a piece as `t` goes from 0 to 1. A length is the integral of its speed.
 import ../hobby { Piece }
 import ../solver/plane { Direction, Point, direction_of }
-import ./scale { scale_for, scaled_step, trimmed }
+import ./scale { scale_for, scaled_step }
+import ./trim { trimmed }
 
 // The steps from each control point of a piece to the next, multiplied by `scale`.
 pub type Motion { first: Point, middle: Point, last: Point, scale: F64 }

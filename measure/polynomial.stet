@@ -78,11 +78,15 @@ fn Polynomial.value(self, t: F64) -> F64 {
   values[0]
 }
 
-// It has to be above 0 at just one of the two ends.
+// This many halvings narrow the whole range to 2^-54, which is less than the step between floats
+// just under 1.
+const root_halvings = 54
+
+// Returns where it crosses 0. It has to be above 0 at just one of the two ends.
 fn Polynomial.root(self, from: F64, to: F64) -> F64 {
   ends_above = @value(to) > 0.0
   var low = from, high = to
-  for _ in 0..54 {
+  for _ in 0..root_halvings {
     middle = (low + high) / 2.0
     if (@value(middle) > 0.0) == ends_above { high = middle } else { low = middle }
   }
@@ -90,11 +94,19 @@ fn Polynomial.root(self, from: F64, to: F64) -> F64 {
   high
 }
 
-// Returns where a rise has passed `slack`, at most 4% too far from its start. That may be a few
-// floats on or most of the range, so this halves the exponent of the step.
+// A search by exponent can't start from 0, so it starts a little under the 2^-54 to which a root is
+// known.
+const shortest_step = 1e-17
+
+// The longest step is at most 1e17 times the shortest. Each halving takes that ratio's square root,
+// and this many bring it under 1.04.
+const exponent_halvings = 10
+
+// Returns where it has passed `slack`, at most 4% too far from `from`. That may be a few floats on
+// or most of the range, so this halves the exponent of the step.
 fn Polynomial.passing(self, slack: F64, from: F64, to: F64) -> F64 {
-  var short = 1e-17, long = to - from
-  for _ in 0..10 {
+  var short = shortest_step, long = to - from
+  for _ in 0..exponent_halvings {
     step = (short * long).sqrt()
     if @value(from + step) > slack { long = step } else { short = step }
   }
