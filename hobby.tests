@@ -1,4 +1,4 @@
-import ./tests/helpers { expect_handles, knots_at }
+import ./tests/support/helpers { expect_handles, is_near, knots_at }
 
 // The five points that the MetaPost manual uses to introduce curves.
 fn manual_knots() -> List<Knot> {
@@ -137,7 +137,7 @@ test "pinning the curve's own direction redraws it, if that's over half a turn f
 
   whole = measure_open(free)
   direction = whole.spot(whole.length()).direction else panic("the end has no direction")
-  expect helpers.is_near(direction, Point { x: 0.6285, y: 0.7778 }, 5e-5)
+  expect is_near(direction, Point { x: 0.6285, y: 0.7778 }, 5e-5)
 
   knots[3] = knots[3].pinned(direction.x, direction.y)
   expect_handles(open_curve(knots)[2..], [[55.959, 449.3419, -247.2482, -320.7241]], 5e-5)
@@ -323,7 +323,7 @@ test "a tiny stretch beside a huge, tight one gives the same curve from either e
   (tiny, huge, tension) = (Knot(-1e-310, 0), Knot(0, 1e307), F64.max_value())
   forward = open_curve([tiny, Knot(0, 0).with_tension(tension), huge])
   backward = open_curve([huge.with_tension(tension), Knot(0, 0), tiny])
-  expect helpers.is_near(backward[1].start_handle, forward[0].end_handle, 1e-320)
+  expect is_near(backward[1].start_handle, forward[0].end_handle, 1e-320)
 }
 
 fn message(problem: Problem) -> Text { "{problem}" }

@@ -4,7 +4,7 @@ import hobby { Knot, Piece, Point }
 import math { tau }
 import random
 
-import ./helpers { curve }
+import ./support/helpers { curve }
 
 // Each step has any direction, a length from 0.001 to 1000, and a tension from 0.75 to 48.
 fn wander(seed: u64, size: Size) -> List<Knot> {

@@ -2,7 +2,7 @@
 import hobby { Knot }
 import random
 
-import ./helpers { curve }
+import ./support/helpers { curve }
 
 // The grid is small, so that repeats, U-turns and points in a row are common.
 fn any_knot(edit rng: random.Rng) -> Knot {

@@ -2,8 +2,8 @@
 // the origin, and then put anywhere.
 import hobby { Knot, Node, Piece, Point }
 
-import ./helpers { is_near, knots_at }
-import ./tracing { measured, moved, piece_of, point, share_of }
+import ./support/generated { share_of }
+import ./support/helpers { is_near, knots_at, measured, moved, piece_of, point }
 
 // A way to mirror, move and scale a drawing, and which way its curve goes.
 data Placing {

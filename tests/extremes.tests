@@ -1,7 +1,8 @@
 // Measures curves whose numbers come from the whole range of floats.
 import hobby { MeasuredCurve, Node, Piece, Point }
 
-import ./tracing { measured, point, share_of }
+import ./support/generated { share_of }
+import ./support/helpers { measured, point }
 
 // A float, often at one end of the range or the other.
 type Number = plain(i8) | huge(i8) | tiny(i8) | bits(u64)

@@ -1,10 +1,9 @@
 import hobby { Knot, Piece }
 
-import ./helpers { Sketch, curve, knots_of }
-import ./tracing {
-  GridPiece, bent_line, doubling_back, measured, moved, piece_of, piece_on, point, ring, spiral,
-  teardrop, traced_length, two_repeats,
-}
+import ./support/generated { GridPiece, Sketch, knots_of, piece_on }
+import ./support/helpers { curve, measured, moved, piece_of, point }
+import ./support/samples { bent_line, doubling_back, ring, spiral, teardrop, two_repeats }
+import ./support/tracing { traced_length }
 
 fn expect_distances(found: [F64], expected: [F64]) {
   expect found.size == expected.size
@@ -17,7 +16,7 @@ test "straight pieces have exact lengths, and a repeat's has none" {
   expect measured(hobby.open_curve([Knot(1e13, 0), Knot(1e13, 5)])).length() == 0.0
 }
 
-test "curved pieces have the ticket's lengths" {
+test "a spiral, a teardrop and a piece that doubles back have their known lengths" {
   expect_distances(measured(spiral()).knot_distances(), [0.0, 77.5735, 137.864, 179.3336, 211.0475])
   expect measured(doubling_back()).length().is_near(520.1737, 5e-5)
   expect measured(teardrop()).length().is_near(199.7698, 5e-5)

@@ -3,7 +3,8 @@
 import hobby { Knot, Point }
 import math { pi }
 
-import ./helpers { Sketch, curve, expect_handles, is_repeat, knots_of }
+import ./support/generated { Mark, Sketch, knots_of }
+import ./support/helpers { curve, expect_handles, is_repeat }
 
 type Model { knots: List<Knot>, is_closed: Bool }
 
@@ -150,7 +151,7 @@ test "the curve is the one that the model finds" (sketch: Sketch, is_closed: Boo
 }
 
 test "so is a curve that has no pins or corners" (sketch: Sketch, is_closed: Bool) {
-  marked = knots_of(sketch.map(mark => helpers.Mark { ..mark, style: 0 }))
+  marked = knots_of(sketch.map(mark => Mark { ..mark, style: 0 }))
   knots = each(marked, marked.map(knot => Knot { ..knot, is_straight: false }))
   expect_handles(curve(knots, is_closed), Model { knots, is_closed }.handles(), 1e-9)
 }

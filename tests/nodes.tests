@@ -1,10 +1,11 @@
 import hobby { Knot, Node, Piece, Point, box, circle }
 import math { tau }
 
-import ./helpers { Sketch, curve, is_near, knots_at, knots_of }
-import ./tracing {
-  bent_line, expect_piece, measured, moved, piece_of, point, racetrack, ring, teardrop, two_repeats,
+import ./support/generated { Sketch, knots_of }
+import ./support/helpers {
+  curve, expect_piece, is_near, knots_at, measured, moved, piece_of, point,
 }
+import ./support/samples { bent_line, racetrack, ring, teardrop, two_repeats }
 
 fn arch() -> List<Piece> { hobby.open_curve([Knot(0, 0), Knot(100, 60), Knot(200, 0)]) }
 

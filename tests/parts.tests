@@ -1,10 +1,10 @@
 import hobby { Knot, Piece, Point }
 
-import ./helpers { Mark, Sketch, curve, is_near, is_repeat, knots_of }
-import ./tracing {
-  GridPiece, bent_line, doubling_back, expect_piece, measured, moved, piece_of, piece_on, point,
-  racetrack, ring, share_of, spiral, two_repeats,
+import ./support/generated { GridPiece, Mark, Sketch, knots_of, piece_on, share_of }
+import ./support/helpers {
+  curve, expect_piece, is_near, is_repeat, measured, moved, piece_of, point,
 }
+import ./support/samples { bent_line, doubling_back, racetrack, ring, spiral, two_repeats }
 
 fn staying_at(at: Point) -> List<Piece> {
   [Piece { start: at, start_handle: at, end_handle: at, end: at }]

@@ -3,7 +3,7 @@ import hobby { Knot, Piece, Point, closed_curve, open_curve }
 import math { tau }
 import random
 
-import ./helpers { expect_handles, knots_at }
+import ./support/helpers { expect_handles, knots_at }
 
 // Handles are written here to four decimal places.
 const tolerance = 5e-5

@@ -1,7 +1,8 @@
 // Tries the rules in NOTES.md on generated paths, looking only at the pieces that come back.
 import hobby { Knot, Piece, Point }
 
-import ./helpers { Mark, Sketch, curve, expect_handles, is_near, is_repeat, knots_at, knots_of }
+import ./support/generated { Mark, Sketch, knots_of }
+import ./support/helpers { curve, expect_handles, is_near, is_repeat, knots_at }
 
 fn unit(vector: Point) -> Point {
   (vector / vector.max_abs_component()).normalize() else panic("a handle is on its endpoint")

@@ -1,10 +1,9 @@
 import hobby { Knot, Point, Spot }
 
-import ./helpers { Sketch, curve, is_near, is_repeat, knots_of }
-import ./tracing {
-  GridPiece, bent_line, doubling_back, measured, moved, piece_of, piece_on, point, ring, share_of,
-  spiral, teardrop, traced_point, two_repeats,
-}
+import ./support/generated { GridPiece, Sketch, knots_of, piece_on, share_of }
+import ./support/helpers { curve, is_near, is_repeat, measured, moved, piece_of, point }
+import ./support/samples { bent_line, doubling_back, ring, spiral, teardrop, two_repeats }
+import ./support/tracing { traced_point }
 
 fn heading(spot: Spot) -> Point { spot.direction else panic("the spot has no direction") }
 

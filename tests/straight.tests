@@ -1,8 +1,7 @@
 // Stretches that are marked straight.
 import hobby { Knot, Piece, closed_curve, open_curve }
 
-import ./helpers { expect_handles, is_near }
-import ./tracing { expect_piece, point }
+import ./support/helpers { expect_handles, expect_piece, is_near, point }
 
 fn expect_pieces(pieces: [Piece], expected: [[(F64, F64); 4]]) {
   expect pieces.size == expected.size

@@ -1,8 +1,7 @@
 // Three surprises that README.md warns of, each with what it says to do instead.
 import hobby { Knot, Piece }
 
-import ./helpers { is_near, knots_at }
-import ./tracing { measured, point }
+import ./support/helpers { is_near, knots_at, measured, point }
 
 test "two points and one mark make a flat loop, and a third point makes a D" {
   flat = hobby.closed_curve([Knot(0, 0).straight(), Knot(100, 0)])

@@ -1,0 +1,55 @@
+// Makes and compares points and pieces.
+import hobby { Knot, MeasuredCurve, Piece, Point }
+
+pub fn point(x: F64, y: F64) -> Point { Point { x, y } }
+
+pub fn knots_at(points: [(F64, F64)]) -> List<Knot> { points.map(((x, y)) => Knot(x, y)) }
+
+pub fn piece_of(points: [(F64, F64); 4]) -> Piece {
+  [start, start_handle, end_handle, end] = points.map(((x, y)) => point(x, y)) else panic("four")
+  Piece { start, start_handle, end_handle, end }
+}
+
+pub fn moved(piece: Piece, change: fn(Point) -> Point) -> Piece {
+  Piece {
+    start: change(piece.start),
+    start_handle: change(piece.start_handle),
+    end_handle: change(piece.end_handle),
+    end: change(piece.end),
+  }
+}
+
+pub fn curve(knots: [Knot], is_closed: Bool) -> List<Piece> {
+  if is_closed { hobby.closed_curve(knots) } else { hobby.open_curve(knots) }
+}
+
+pub fn measured(pieces: [Piece], is_closed: Bool = false) -> MeasuredCurve {
+  if is_closed { hobby.measure_closed(pieces) } else { hobby.measure_open(pieces) }
+}
+
+pub fn is_near(a: Point, b: Point, tolerance: F64) -> Bool {
+  a.x.is_near(b.x, tolerance) and a.y.is_near(b.y, tolerance)
+}
+
+// The rule for a repeat, as README.md words it.
+pub fn is_repeat(a: Point, b: Point) -> Bool {
+  largest = [a.x, a.y, b.x, b.y].map(part => part.abs()).max() else panic("there are four")
+  a == b or [a.x - b.x, a.y - b.y].all(gap => gap.abs() < 1e-12 * largest)
+}
+
+// Each row has the x and y of a piece's first handle, and then of its second.
+pub fn expect_handles(pieces: [Piece], expected: [[F64; 4]], tolerance: F64) {
+  expect pieces.size == expected.size
+  for at, row in expected {
+    expect is_near(pieces[at].start_handle, Point { x: row[0], y: row[1] }, tolerance)
+    expect is_near(pieces[at].end_handle, Point { x: row[2], y: row[3] }, tolerance)
+  }
+}
+
+// The expected points are written to four decimal places.
+pub fn expect_piece(piece: Piece, points: [(F64, F64); 4]) {
+  expected = piece_of(points)
+  expect is_near(piece.start, expected.start, 5e-5) and is_near(piece.end, expected.end, 5e-5)
+  expect is_near(piece.start_handle, expected.start_handle, 5e-5)
+  expect is_near(piece.end_handle, expected.end_handle, 5e-5)
+}

@@ -1,0 +1,32 @@
+// Small curves that several tests use.
+import hobby { Knot, Piece }
+
+import ./helpers { curve, knots_at }
+
+pub fn bent_line() -> List<Piece> {
+  hobby.open_curve([Knot(0, 0), Knot(30, 40).corner(), Knot(30, 100)])
+}
+
+pub fn spiral() -> List<Piece> {
+  curve(knots_at([(0.0, 0.0), (60.0, 40.0), (40.0, 90.0), (10.0, 70.0), (30.0, 50.0)]), false)
+}
+
+pub fn ring() -> List<Piece> {
+  hobby.closed_curve([Knot(100, 0), Knot(0, 100), Knot(-100, 0), Knot(0, -100)])
+}
+
+pub fn racetrack() -> List<Piece> {
+  hobby.closed_curve([Knot(0, 0).straight(), Knot(100, 0), Knot(100, 60).straight(), Knot(0, 60)])
+}
+
+pub fn two_repeats() -> List<Piece> {
+  hobby.open_curve([Knot(0, 0), Knot(100, 0), Knot(100, 0), Knot(100, 50), Knot(100, 50)])
+}
+
+pub fn doubling_back() -> List<Piece> {
+  hobby.open_curve([Knot(0, 0).pinned(-1, 0), Knot(100, 0).pinned(-1, 0)])
+}
+
+pub fn teardrop() -> List<Piece> {
+  hobby.open_curve([Knot(0, 0).pinned(1, 1), Knot(0, 80), Knot(0, 0).pinned(1, -1)])
+}
