@@ -1,9 +1,5 @@
-import ./tests/support/helpers { expect_handles, is_near, knots_at }
-
-// The five points that the MetaPost manual uses to introduce curves.
-fn manual_knots() -> List<Knot> {
-  knots_at([(0.0, 0.0), (60.0, 40.0), (40.0, 90.0), (10.0, 70.0), (30.0, 50.0)])
-}
+import ./tests/support/helpers { expect_handles, handles_of, is_near, point, repeat_piece }
+import ./tests/support/samples { spiral_knots }
 
 // Hobby's handle length for a quarter of the unit circle.
 const quarter = 4.0 * (F64(2).sqrt() - 1.0) / 3.0
@@ -38,7 +34,7 @@ test "the last join or tension to be set wins" {
 
 test "an open curve has MetaPost's handles" {
   expect_handles(
-    open_curve(manual_knots()),
+    open_curve(spiral_knots()),
     [
       [26.8, -1.8, 51.4, 14.6],
       [67.1, 61.0, 59.8, 84.6],
@@ -65,18 +61,15 @@ test "three points of a circle give its arc" {
 
 expect open_curve([]).is_empty()
 
-fn dot_at(x: F64, y: F64) -> Piece {
-  point = Point { x, y }
-  Piece { start: point, start_handle: point, end_handle: point, end: point }
-}
+expect open_curve([Knot(2, 5)]) == [repeat_piece(point(2, 5))]
 
-expect open_curve([Knot(2, 5)]) == [dot_at(2, 5)]
-expect open_curve([Knot(2, 5), Knot(2, 5), Knot(2, 5)]) == [dot_at(2, 5), dot_at(2, 5)]
+expect open_curve([Knot(2, 5), Knot(2, 5), Knot(2, 5)])
+  == [repeat_piece(point(2, 5)), repeat_piece(point(2, 5))]
 
 test "a corner ends one curve and starts another" {
-  var knots = manual_knots()
+  var knots = spiral_knots()
   knots[2] = knots[2].corner()
-  expect open_curve(knots) == open_curve(manual_knots()[..3]) + open_curve(manual_knots()[2..])
+  expect open_curve(knots) == open_curve(spiral_knots()[..3]) + open_curve(spiral_knots()[2..])
 }
 
 test "corners in a row are joined by lines" {
@@ -85,9 +78,10 @@ test "corners in a row are joined by lines" {
 }
 
 test "a repeated point gets a piece of its own, and acts as a corner" {
-  knots = manual_knots()
+  knots = spiral_knots()
   (before, after) = (knots[..3], knots[2..])
-  expect open_curve(before + after) == open_curve(before) + [dot_at(40, 90)] + open_curve(after)
+  expect open_curve(before + after)
+    == open_curve(before) + [repeat_piece(point(40, 90))] + open_curve(after)
 }
 
 test "points that are one float apart are a repeat" {
@@ -113,7 +107,7 @@ test "a pin at either end or at both bends a single piece" {
 }
 
 test "a level pin gives handles that are exactly level" {
-  var knots = manual_knots()
+  var knots = spiral_knots()
   knots[2] = knots[2].pinned(-1, 0)
   pieces = open_curve(knots)
   expect pieces[1].end_handle.y == 90.0 and pieces[1].end_handle.x > 40.0
@@ -121,13 +115,12 @@ test "a level pin gives handles that are exactly level" {
 }
 
 test "pinning the curve's own direction changes nothing, within half a turn of its stretches" {
-  var knots = manual_knots()
+  var knots = spiral_knots()
   free = open_curve(knots)
   at = each(0..4)
   direction = free[at].start_handle - free[at].start
   knots[at] = knots[at].pinned(direction.x, direction.y)
-  handles = free.map(p => [p.start_handle.x, p.start_handle.y, p.end_handle.x, p.end_handle.y])
-  expect_handles(open_curve(knots), handles, 1e-12)
+  expect_handles(open_curve(knots), handles_of(free), 1e-12)
 }
 
 test "pinning the curve's own direction redraws it, if that's over half a turn from its stretch" {
@@ -164,8 +157,10 @@ test "a repeat with two pins is a corner with chosen directions" {
 
 test "a pin on a copy that has no side of its own does nothing" {
   rest = [Knot(0, 0), Knot(3, 0)]
-  expect open_curve([Knot(0, 0).pinned(0, 1)] + rest) == [dot_at(0, 0)] + open_curve(rest)
-  expect open_curve(rest + [Knot(3, 0).pinned(0, 1)]) == open_curve(rest) + [dot_at(3, 0)]
+  expect open_curve([Knot(0, 0).pinned(0, 1)] + rest)
+    == [repeat_piece(point(0, 0))] + open_curve(rest)
+  expect open_curve(rest + [Knot(3, 0).pinned(0, 1)])
+    == open_curve(rest) + [repeat_piece(point(3, 0))]
 
   pieces = open_curve([Knot(0, 0).pinned(0, 1), Knot(0, 0), Knot(100, 0)])
   expect_handles(pieces[1..], [[33.3333, 0.0, 66.6667, 0.0]], 5e-5)
@@ -200,19 +195,19 @@ test "two very tight stretches still meet without a kink" {
 }
 
 test "the tension on an open curve's last knot has no effect" {
-  var knots = manual_knots()
+  var knots = spiral_knots()
   knots[4] = knots[4].with_tension(7)
-  expect open_curve(knots) == open_curve(manual_knots())
+  expect open_curve(knots) == open_curve(spiral_knots())
 }
 
 expect closed_curve([]).is_empty()
-expect closed_curve([Knot(2, 5)]) == [dot_at(2, 5)]
-expect closed_curve([Knot(2, 5).pinned(1, 0)]) == [dot_at(2, 5)]
+expect closed_curve([Knot(2, 5)]) == [repeat_piece(point(2, 5))]
+expect closed_curve([Knot(2, 5).pinned(1, 0)]) == [repeat_piece(point(2, 5))]
 
 // MetaPost works in fixed point, and prints five places.
 test "a closed curve has MetaPost's handles" {
   expect_handles(
-    closed_curve(manual_knots()),
+    closed_curve(spiral_knots()),
     [
       [5.18756, -26.8353, 60.36073, -18.40036],
       [59.87714, 59.889, 57.33896, 81.64203],
@@ -250,8 +245,8 @@ test "a loop with a corner is the open curve from that corner and back" {
 }
 
 test "a loop whose last point is its first has a repeat there" {
-  knots = manual_knots() + [Knot(0, 0)]
-  expect closed_curve(knots) == open_curve(knots) + [dot_at(0, 0)]
+  knots = spiral_knots() + [Knot(0, 0)]
+  expect closed_curve(knots) == open_curve(knots) + [repeat_piece(point(0, 0))]
 }
 
 test "a point that isn't finite is refused" {

@@ -1,9 +1,9 @@
 // Curves that run along a node's edge, or pass between nodes that touch. Each is laid out beside
 // the origin, and then put anywhere.
-import hobby { Knot, Node, Piece, Point }
+import hobby { Node, Piece, Point }
 
 import ./support/generated { share_of }
-import ./support/helpers { is_near, knots_at, measured, moved, piece_of, point }
+import ./support/helpers { is_near, measured, moved, piece_of, point, polyline }
 
 // A way to mirror, move and scale a drawing, and which way its curve goes.
 data Placing {
@@ -172,9 +172,7 @@ fn Link.node(self, body: Body, side: F64, gap: F64 = 0.0) -> Node {
 
 fn Link.pieces(self) -> List<Piece> {
   stops = @stops.map(stop => F64(stop.sign()) / F64(10).powi(stop.abs())) + [-10.0, 10.0]
-  hobby.open_curve(stops
-    .sorted_by(stop => stop)
-    .map(stop => { Knot { point: @heading() * stop }.corner() }))
+  polyline(stops.sorted_by(stop => stop).map(stop => (@heading().x * stop, @heading().y * stop)))
 }
 
 test "nothing is left where a line passes between nodes that touch" (placing: Placing, link: Link) {
@@ -208,7 +206,7 @@ test "nothing is left where a curve passes between boxes along their common side
 
 test "what's between two knots that are outside by one float is left" {
   tip = F64(100).nextafter(999.0)
-  knots = knots_at([(0.0, 0.0), (tip, 0.0), (0.0, tip), (0.0, 0.0)]).map(knot => knot.corner())
+  pieces = polyline([(0.0, 0.0), (tip, 0.0), (0.0, tip), (0.0, 0.0)])
   node = each(hobby.circle(0, 0, 100), hobby.box(0, 0, 100, 100))
-  expect measured(hobby.open_curve(knots)).between(node, node) == hobby.open_curve(knots)[1..2]
+  expect measured(pieces).between(node, node) == pieces[1..2]
 }

@@ -3,15 +3,11 @@ import math { tau }
 
 import ./support/generated { Sketch, knots_of }
 import ./support/helpers {
-  curve, expect_piece, is_near, knots_at, measured, moved, piece_of, point,
+  curve, expect_piece, is_near, measured, moved, piece_of, point, polyline,
 }
 import ./support/samples { bent_line, racetrack, ring, teardrop, two_repeats }
 
 fn arch() -> List<Piece> { hobby.open_curve([Knot(0, 0), Knot(100, 60), Knot(200, 0)]) }
-
-fn polyline(points: [(F64, F64)]) -> List<Piece> {
-  hobby.open_curve(knots_at(points).map(knot => knot.corner()))
-}
 
 fn expect_ends(part: [Piece], start: Point, end: Point, tolerance: F64) {
   expect is_near(part[0].start, start, tolerance)

@@ -1,19 +1,11 @@
-import hobby { Knot, Piece, Point }
+import hobby { Knot, Piece }
 
 import ./support/generated { GridPiece, Mark, Sketch, knots_of, piece_on, share_of }
 import ./support/helpers {
-  curve, expect_piece, is_near, is_repeat, measured, moved, piece_of, point,
+  arriving, curve, expect_piece, is_near, is_repeat_piece, leaving, measured, moved, piece_of,
+  point, repeat_piece,
 }
-import ./support/samples { bent_line, doubling_back, racetrack, ring, spiral, two_repeats }
-
-fn staying_at(at: Point) -> List<Piece> {
-  [Piece { start: at, start_handle: at, end_handle: at, end: at }]
-}
-
-fn is_dot(piece: Piece) -> Bool {
-  is_repeat(piece.start, piece.end)
-    and (piece.start_handle, piece.end_handle) == (piece.start, piece.end)
-}
+import ./support/samples { bent_line, cusp, doubling_back, racetrack, ring, spiral, two_repeats }
 
 test "a part through a corner has a piece on each side" {
   part = measured(bent_line()).part(25, 80)
@@ -78,7 +70,7 @@ test "where a repeat's copies differ, a part starts on the spot and ends where i
   whole = measured(pieces)
   expect whole.part(0, each(near, near + 1e-14)) == pieces[..1]
   expect whole.part(near, 9) == pieces[2..]
-  expect whole.part(near, near) == staying_at(point(far, 0))
+  expect whole.part(near, near) == [repeat_piece(point(far, 0))]
   expect whole.spot(near - 1e-14).point == point(near, 0)
   expect whole.part(near - 1e-14, 9) == pieces[1..]
 }
@@ -94,8 +86,8 @@ test "a repeat where a loop closes is kept only in a part that runs through it" 
 test "a part of no length is one piece that stays at the spot" {
   line = measured(bent_line())
   (from, to) = each((25.0, 25.0), (50.0, 50.0), (-9.0, 0.0), (110.0, 500.0))
-  expect line.part(from, to) == staying_at(line.spot(from).point)
-  expect measured(hobby.open_curve([Knot(3, 4)])).part(from, to) == staying_at(point(3, 4))
+  expect line.part(from, to) == [repeat_piece(line.spot(from).point)]
+  expect measured(hobby.open_curve([Knot(3, 4)])).part(from, to) == [repeat_piece(point(3, 4))]
 }
 
 test "a part that comes back to its start isn't taken for a repeat" {
@@ -106,8 +98,7 @@ test "a part that comes back to its start isn't taken for a repeat" {
 
 test "a part that ends at a cusp arrives along the curve" {
   turn = each(point(1, 0), point(0.6, 0.8), point(-0.28, 0.96))
-  cusp = piece_of([(0.0, 0.0), (1.0, 1.0), (1.0, 0.0), (0.0, 1.0)])
-  whole = measured([moved(cusp, p => p.rotate(turn) + point(1e4, 1e4))])
+  whole = measured([moved(cusp(), p => p.rotate(turn) + point(1e4, 1e4))])
   half = measured(whole.part(0, whole.length() / 2.0))
   expect half.spot(9).direction is some(direction) and direction.cross(turn).abs() < 0.01
 }
@@ -164,8 +155,8 @@ test "from knot to knot, a part has the curve's own pieces, but for repeats' at 
   distances = whole.knot_distances() + [whole.length()]
   (a, b) = (Int(picks.0) % (pieces.size + 1), Int(picks.1) % (pieces.size + 1))
   own = pieces[min(a, b)..max(a, b)]
-  first = own.find_where(piece => not is_dot(piece)) else return
-  last = own.find_last_where(piece => not is_dot(piece)) else return
+  first = own.find_where(piece => not is_repeat_piece(piece)) else return
+  last = own.find_last_where(piece => not is_repeat_piece(piece)) else return
   expect whole.part(distances[min(a, b)], distances[max(a, b)]) == own[first..=last]
 }
 
@@ -174,10 +165,6 @@ test "a part of a piece of my own lies on it, at any size" (grid: GridPiece, pic
   pieces = [moved(piece_on(grid), p => p * scale)]
   (a, b, length) = (share_of(picks.0), share_of(picks.1), measured(pieces).length())
   expect_on_curve(pieces, false, min(a, b) * length, max(a, b) * length, 0.0)
-}
-
-fn unit(vector: Point) -> Point {
-  (vector / vector.max_abs_component()).normalize() else panic("a handle is on its endpoint")
 }
 
 // How near to a knot a cut is, as a power of two times the curve's length.
@@ -189,7 +176,7 @@ fn expect_no_new_kink(knots: [Knot], pick: u8, nearness: (Nearness, Nearness), t
   if pieces.size < 2 { return }
   at = 1 + Int(pick) % (pieces.size - 1)
   (before, after, whole) = (pieces[at - 1], pieces[at], measured(pieces))
-  if is_dot(before) or is_dot(after) { return }
+  if is_repeat_piece(before) or is_repeat_piece(after) { return }
 
   distances = whole.knot_distances()
   from = max(distances[at] - whole.length().ldexp(-10 - nearness.0), distances[at - 1])
@@ -199,16 +186,8 @@ fn expect_no_new_kink(knots: [Knot], pick: u8, nearness: (Nearness, Nearness), t
   expect part[part.size - 1].end == whole.spot(to).point
   expect_on_curve(pieces, false, from, to, 1e-12 * after.start.max_abs_component())
   if part is [left, right] {
-    expect is_near(
-      unit(left.end - left.end_handle),
-      unit(before.end - before.end_handle),
-      tolerance,
-    )
-    expect is_near(
-      unit(right.start_handle - right.start),
-      unit(after.start_handle - after.start),
-      tolerance,
-    )
+    expect is_near(arriving(left), arriving(before), tolerance)
+    expect is_near(leaving(right), leaving(after), tolerance)
   }
 }
 

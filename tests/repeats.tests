@@ -1,16 +1,12 @@
 // Points that differ only by rounding are a repeat, and points that differ by more aren't.
-import hobby { Knot, Piece, Point, closed_curve, open_curve }
+import hobby { Knot, Point, closed_curve, open_curve }
 import math { tau }
 import random
 
-import ./support/helpers { expect_handles, knots_at }
+import ./support/helpers { expect_handles, knots_at, repeat_piece }
 
 // Handles are written here to four decimal places.
 const tolerance = 5e-5
-
-fn repeat_piece(from: Knot, to: Knot) -> Piece {
-  Piece { start: from.point, start_handle: from.point, end_handle: to.point, end: to.point }
-}
 
 test "a loop that ends within rounding of its first point has a repeat there" {
   knots = [
@@ -22,7 +18,7 @@ test "a loop that ends within rounding of its first point has a repeat there" {
   ]
 
   pieces = closed_curve(knots)
-  expect pieces.size == 5 and pieces[4] == repeat_piece(knots[4], knots[0])
+  expect pieces.size == 5 and pieces[4] == repeat_piece(knots[4].point, knots[0].point)
   expect_handles(
     [pieces[0], pieces[3]],
     [[400.0, 355.2285, 355.2285, 400.0], [355.2285, 200.0, 400.0, 244.7715]],
@@ -57,7 +53,7 @@ test "0.3 and 0.1 + 0.2 are a repeat, and a pin on one steers only its own side"
   expect third.point != second.point
 
   pieces = open_curve([Knot(0, 0), second, third, Knot(0.6, 0)])
-  expect pieces.size == 3 and pieces[1] == repeat_piece(second, third)
+  expect pieces.size == 3 and pieces[1] == repeat_piece(second.point, third.point)
   expect_handles([pieces[0], pieces[2]], [first_handles, [0.4, 0.6667, 0.5, 0.3333]], tolerance)
 }
 
@@ -67,7 +63,7 @@ test "each pair that's under the limit is a repeat, even if the gaps add up to m
   pieces = open_curve([Knot(900, 0)] + copies + [Knot(900, 100)])
   expect pieces.size == copies.size + 1
   for at in 1..copies.size {
-    expect pieces[at] == repeat_piece(copies[at - 1], copies[at])
+    expect pieces[at] == repeat_piece(copies[at - 1].point, copies[at].point)
   }
 
   expect_handles(
@@ -102,5 +98,5 @@ test "the limit is set by the largest coordinate, and a gap has to be less than 
   var points = [(sign * 1e12, 0.0), (sign * (1e12 - 0.75), gap)]
   if each(false, true) { points.reverse() }
   knots = knots_at(points.map(((x, y)) => if is_upright { (y, x) } else { (x, y) }))
-  expect (open_curve(knots) == [repeat_piece(knots[0], knots[1])]) == is_repeat
+  expect (open_curve(knots) == [repeat_piece(knots[0].point, knots[1].point)]) == is_repeat
 }

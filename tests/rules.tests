@@ -2,18 +2,9 @@
 import hobby { Knot, Piece, Point }
 
 import ./support/generated { Mark, Sketch, knots_of }
-import ./support/helpers { curve, expect_handles, is_near, is_repeat, knots_at }
-
-fn unit(vector: Point) -> Point {
-  (vector / vector.max_abs_component()).normalize() else panic("a handle is on its endpoint")
-}
-
-fn leaving(piece: Piece) -> Point { unit(piece.start_handle - piece.start) }
-fn arriving(piece: Piece) -> Point { unit(piece.end - piece.end_handle) }
-fn is_dot(piece: Piece) -> Bool { is_repeat(piece.start, piece.end) }
-
-fn handles_of(pieces: [Piece]) -> List<[F64; 4]> {
-  pieces.map(p => [p.start_handle.x, p.start_handle.y, p.end_handle.x, p.end_handle.y])
+import ./support/helpers {
+  arriving, curve, ends_are_a_repeat, expect_handles, handles_of, is_near, is_repeat, knots_at,
+  leaving, repeat_piece, unit,
 }
 
 test "one piece joins each point to the next" (sketch: Sketch, is_closed: Bool) {
@@ -30,14 +21,17 @@ fn expect_no_kinks(knots: [Knot], is_closed: Bool, tolerance: F64) {
   for at, after in pieces {
     if at == 0 and not is_closed { continue }
     before = pieces[(at - 1).floor_mod(pieces.size)]
-    if knots[at].join is :corner or is_dot(before) or is_dot(after) { continue }
+    if knots[at].join is :corner or ends_are_a_repeat(before) or ends_are_a_repeat(after) {
+      continue
+    }
+
     expect is_near(arriving(before), leaving(after), tolerance)
   }
 }
 
 fn expect_pins_followed(knots: [Knot], is_closed: Bool, tolerance: F64) {
   for at, piece in curve(knots, is_closed) {
-    if is_dot(piece) { continue }
+    if ends_are_a_repeat(piece) { continue }
     if knots[at].join is :pinned(pin) { expect is_near(leaving(piece), unit(pin), tolerance) }
     if knots[(at + 1) % knots.size].join is :pinned(pin) {
       expect is_near(arriving(piece), unit(pin), tolerance)
@@ -65,7 +59,10 @@ test "a marked stretch has the piece that it has between two corners, unless a r
 
     before = (at - 1).floor_mod(knots.size)
     follows_a_mark = (at > 0 or is_closed) and knots[before].is_straight
-    if follows_a_mark and from.join is :smooth and not is_dot(pieces[before]) { continue }
+    if follows_a_mark and from.join is :smooth and not ends_are_a_repeat(pieces[before]) {
+      continue
+    }
+
     expect [piece] == hobby.open_curve([Knot { ..from, is_straight: false }.corner(), to.corner()])
   }
 }
@@ -115,8 +112,8 @@ test "however short a piece is, it's a repeat's or it makes no kink and loses no
   expect_pins_followed(knots, is_closed, 0.002)
   for at, piece in curve(knots, is_closed) {
     expect piece.start == knots[at].point and piece.end == knots[(at + 1) % knots.size].point
-    expect (piece.start_handle == piece.start) == is_dot(piece)
-    expect (piece.end_handle == piece.end) == is_dot(piece)
+    expect (piece.start_handle == piece.start) == ends_are_a_repeat(piece)
+    expect (piece.end_handle == piece.end) == ends_are_a_repeat(piece)
   }
 }
 
@@ -133,7 +130,7 @@ test "the two sides of a repeat are separate curves, whether or not its points a
   if not is_repeat(start, end) { return }
   after[0].point = end
 
-  dot = Piece { start, start_handle: start, end_handle: end, end }
+  dot = repeat_piece(start, end)
   expect hobby.open_curve(before + after)
     == hobby.open_curve(before) + [dot] + hobby.open_curve(after)
 

@@ -1,8 +1,8 @@
 import hobby { Knot, Point, Spot }
 
 import ./support/generated { GridPiece, Sketch, knots_of, piece_on, share_of }
-import ./support/helpers { curve, is_near, is_repeat, measured, moved, piece_of, point }
-import ./support/samples { bent_line, doubling_back, ring, spiral, teardrop, two_repeats }
+import ./support/helpers { curve, ends_are_a_repeat, is_near, measured, moved, piece_of, point }
+import ./support/samples { bent_line, cusp, doubling_back, ring, spiral, teardrop, two_repeats }
 import ./support/tracing { traced_point }
 
 fn heading(spot: Spot) -> Point { spot.direction else panic("the spot has no direction") }
@@ -67,8 +67,7 @@ test "distances follow a piece that doubles back" {
 // Both pieces stop at their middles, where a little rounding is all that's left of the velocity.
 test "where a piece stops, the direction is along its line, and is forward unless it turns back" {
   (turn, nudge) = (each(point(1, 0), point(0.6, 0.8)), each(0.0, 1e-16, -1e-16, -1e-15, 1e-13))
-  cusp = piece_of([(0.0, 0.0), (1.0, 1.0), (1.0, 0.0), (0.0, 1.0)])
-  turning = measured([moved(cusp, p => p.rotate(turn))])
+  turning = measured([moved(cusp(), p => p.rotate(turn))])
   expect heading(turning.spot(turning.length() / 2.0 + nudge)).cross(turn).abs() < 1e-6
 
   pause = piece_of([(0.0, 0.0), (1.0, 0.0), (0.0, 0.0), (1.0, 0.0)])
@@ -100,7 +99,7 @@ test "a knot's own distance gives exactly its point, and the direction of its ha
   pieces = curve(knots_of(sketch), is_closed)
   whole = measured(pieces, is_closed)
   for at, piece in pieces {
-    if is_repeat(piece.start, piece.end) { continue }
+    if ends_are_a_repeat(piece) { continue }
     spot = whole.spot(whole.knot_distances()[at])
     expect spot.point == piece.start
     expect is_near(heading(spot), (piece.start_handle - piece.start).normalize_or_zero(), 1e-14)

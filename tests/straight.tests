@@ -2,6 +2,7 @@
 import hobby { Knot, Piece, closed_curve, open_curve }
 
 import ./support/helpers { expect_handles, expect_piece, is_near, point }
+import ./support/samples { racetrack }
 
 fn expect_pieces(pieces: [Piece], expected: [[(F64, F64); 4]]) {
   expect pieces.size == expected.size
@@ -23,8 +24,7 @@ test "the curve flows into a line and out of it, and a tension moves only the li
 }
 
 test "a racetrack has straight sides, and is measured like any other curve" {
-  pieces =
-    closed_curve([Knot(0, 0).straight(), Knot(100, 0), Knot(100, 60).straight(), Knot(0, 60)])
+  pieces = racetrack()
   expect_pieces(pieces, [
     [(0.0, 0.0), (33.3333, 0.0), (66.6667, 0.0), (100.0, 0.0)],
     [(100.0, 0.0), (140.0, 0.0), (140.0, 60.0), (100.0, 60.0)],

@@ -1,7 +1,7 @@
 // Three surprises that README.md warns of, each with what it says to do instead.
 import hobby { Knot, Piece }
 
-import ./support/helpers { is_near, knots_at, measured, point }
+import ./support/helpers { is_near, knots_at, measured, point, polyline }
 
 test "two points and one mark make a flat loop, and a third point makes a D" {
   flat = hobby.closed_curve([Knot(0, 0).straight(), Knot(100, 0)])
@@ -36,8 +36,7 @@ test "parts join at a repeat, and a lap from it closes, only if its copies are e
 }
 
 test "a corner's own distance gives the leaving direction, where a lap more may not" {
-  corners = knots_at([(0.0, 0.0), (100.0, 50.0), (0.0, 100.0)]).map(knot => knot.corner())
-  whole = measured(hobby.closed_curve(corners), true)
+  whole = measured(polyline([(0.0, 0.0), (100.0, 50.0), (0.0, 100.0)], true), true)
   distance = whole.knot_distances()[1]
   expect whole.spot(distance).direction is some(leaving) and leaving.x < 0.0
   expect whole.spot(distance + whole.length()).direction is some(arriving) and arriving.x > 0.0

@@ -10,6 +10,12 @@ pub fn piece_of(points: [(F64, F64); 4]) -> Piece {
   Piece { start, start_handle, end_handle, end }
 }
 
+// With one point, it's the piece that stays there.
+pub fn repeat_piece(start: Point, second_copy: Point? = none) -> Piece {
+  end = second_copy else start
+  Piece { start, start_handle: start, end_handle: end, end }
+}
+
 pub fn moved(piece: Piece, change: fn(Point) -> Point) -> Piece {
   Piece {
     start: change(piece.start),
@@ -23,9 +29,25 @@ pub fn curve(knots: [Knot], is_closed: Bool) -> List<Piece> {
   if is_closed { hobby.closed_curve(knots) } else { hobby.open_curve(knots) }
 }
 
+// Returns the lines from each point to the next.
+pub fn polyline(points: [(F64, F64)], is_closed: Bool = false) -> List<Piece> {
+  curve(knots_at(points).map(knot => knot.corner()), is_closed)
+}
+
 pub fn measured(pieces: [Piece], is_closed: Bool = false) -> MeasuredCurve {
   if is_closed { hobby.measure_closed(pieces) } else { hobby.measure_open(pieces) }
 }
+
+pub fn handles_of(pieces: [Piece]) -> List<[F64; 4]> {
+  pieces.map(p => [p.start_handle.x, p.start_handle.y, p.end_handle.x, p.end_handle.y])
+}
+
+pub fn unit(vector: Point) -> Point {
+  (vector / vector.max_abs_component()).normalize() else panic("a handle is on its endpoint")
+}
+
+pub fn leaving(piece: Piece) -> Point { unit(piece.start_handle - piece.start) }
+pub fn arriving(piece: Piece) -> Point { unit(piece.end - piece.end_handle) }
 
 pub fn is_near(a: Point, b: Point, tolerance: F64) -> Bool {
   a.x.is_near(b.x, tolerance) and a.y.is_near(b.y, tolerance)
@@ -35,6 +57,14 @@ pub fn is_near(a: Point, b: Point, tolerance: F64) -> Bool {
 pub fn is_repeat(a: Point, b: Point) -> Bool {
   largest = [a.x, a.y, b.x, b.y].map(part => part.abs()).max() else panic("there are four")
   a == b or [a.x - b.x, a.y - b.y].all(gap => gap.abs() < 1e-12 * largest)
+}
+
+// This ignores the handles, so that a test can check where they are.
+pub fn ends_are_a_repeat(piece: Piece) -> Bool { is_repeat(piece.start, piece.end) }
+
+// A loop that's cut out of one piece isn't a repeat's piece, though its ends are a repeat.
+pub fn is_repeat_piece(piece: Piece) -> Bool {
+  ends_are_a_repeat(piece) and piece == repeat_piece(piece.start, piece.end)
 }
 
 // Each row has the x and y of a piece's first handle, and then of its second.

@@ -1,15 +1,18 @@
 // Small curves that several tests use.
 import hobby { Knot, Piece }
 
-import ./helpers { curve, knots_at }
+import ./helpers { knots_at, piece_of }
 
 pub fn bent_line() -> List<Piece> {
   hobby.open_curve([Knot(0, 0), Knot(30, 40).corner(), Knot(30, 100)])
 }
 
-pub fn spiral() -> List<Piece> {
-  curve(knots_at([(0.0, 0.0), (60.0, 40.0), (40.0, 90.0), (10.0, 70.0), (30.0, 50.0)]), false)
+// The five points that the MetaPost manual uses to introduce curves.
+pub fn spiral_knots() -> List<Knot> {
+  knots_at([(0.0, 0.0), (60.0, 40.0), (40.0, 90.0), (10.0, 70.0), (30.0, 50.0)])
 }
+
+pub fn spiral() -> List<Piece> { hobby.open_curve(spiral_knots()) }
 
 pub fn ring() -> List<Piece> {
   hobby.closed_curve([Knot(100, 0), Knot(0, 100), Knot(-100, 0), Knot(0, -100)])
@@ -30,3 +33,6 @@ pub fn doubling_back() -> List<Piece> {
 pub fn teardrop() -> List<Piece> {
   hobby.open_curve([Knot(0, 0).pinned(1, 1), Knot(0, 80), Knot(0, 0).pinned(1, -1)])
 }
+
+// It stops at its middle, and turns back along the x axis.
+pub fn cusp() -> Piece { piece_of([(0.0, 0.0), (1.0, 1.0), (1.0, 0.0), (0.0, 1.0)]) }
