@@ -3,7 +3,7 @@
 import hobby { Knot, Point }
 import math { pi }
 
-import ./support/generated { Mark, Sketch, knots_of }
+import ./support/generated { Sketch, knots_of }
 import ./support/helpers { curve, expect_handles, is_repeat }
 
 type Model { knots: List<Knot>, is_closed: Bool }
@@ -151,7 +151,7 @@ test "the curve is the one that the model finds" (sketch: Sketch, is_closed: Boo
 }
 
 test "so is a curve that has no pins or corners" (sketch: Sketch, is_closed: Bool) {
-  marked = knots_of(sketch.map(mark => Mark { ..mark, style: 0 }))
+  marked = sketch.map(sketched => sketched.smooth())
   knots = each(marked, marked.map(knot => Knot { ..knot, is_straight: false }))
   expect_handles(curve(knots, is_closed), Model { knots, is_closed }.handles(), 1e-9)
 }

@@ -1,6 +1,6 @@
 import hobby { Knot, Piece }
 
-import ./support/generated { GridPiece, Mark, Sketch, knots_of, piece_on, share_of }
+import ./support/generated { GridPiece, Sketch, SketchedKnot, knots_of, piece_on, share_of }
 import ./support/helpers {
   arriving, curve, expect_piece, is_near, is_repeat_piece, leaving, measured, moved, piece_of,
   point, repeat_piece,
@@ -216,16 +216,16 @@ test "no cut makes a kink at any tension, size or place" (
 
 test "edits after a pin change no distance, spot or part short of it" (
   left: Sketch,
-  mark: Mark,
+  middle: SketchedKnot,
   tails: (Sketch, Sketch),
   picks: (u8, Nearness),
 ) {
-  (before, pin) = (knots_of(left), knots_of([Mark { ..mark, style: 4 }]))
-  if pin[0].join is not :pinned(_) { return }
-  copy_of_pin = Knot { point: pin[0].point * (1.0 + 1e-14) }
+  before = knots_of(left)
+  pin = middle.pinned() else return
+  copy_of_pin = Knot { point: pin.point * (1.0 + 1e-14) }
   edit_start = each([copy_of_pin], [Knot(1e15, 0)])
-  whole = measured(hobby.open_curve(before + pin + knots_of(tails.0)))
-  edited = measured(hobby.open_curve(before + pin + edit_start + knots_of(tails.1)))
+  whole = measured(hobby.open_curve(before + [pin] + knots_of(tails.0)))
+  edited = measured(hobby.open_curve(before + [pin] + edit_start + knots_of(tails.1)))
   expect whole.knot_distances()[..=before.size] == edited.knot_distances()[..=before.size]
 
   at_pin = whole.knot_distances()[before.size]

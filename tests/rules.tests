@@ -1,7 +1,7 @@
 // Tries the rules in NOTES.md on generated paths, looking only at the pieces that come back.
 import hobby { Knot, Piece, Point }
 
-import ./support/generated { Mark, Sketch, knots_of }
+import ./support/generated { Sketch, SketchedKnot, knots_of }
 import ./support/helpers {
   arriving, curve, ends_are_a_repeat, expect_handles, handles_of, is_near, is_repeat, knots_at,
   leaving, repeat_piece, unit,
@@ -183,19 +183,22 @@ test "a path that only just misses doubling back turns toward the side that it m
 }
 
 // An edit here replaces a whole side, so it may move, add or remove any number of knots.
-test "no edit reaches past a pin" (left: Sketch, mark: Mark, right: Sketch, edited: Sketch) {
+test "no edit reaches past a pin" (
+  left: Sketch,
+  middle: SketchedKnot,
+  right: Sketch,
+  edited: Sketch,
+) {
   (before, after, other) = (knots_of(left), knots_of(right), knots_of(edited))
-  pin = knots_of([Mark { ..mark, style: 4 }])
-  if pin[0].join is not :pinned(_) { return }
-
-  pieces = hobby.open_curve(before + pin + after)
+  pin = middle.pinned() else return
+  pieces = hobby.open_curve(before + [pin] + after)
   is_straight = each(false, true)
-  for tension in [pin[0].tension, 0.75, 1e6] {
-    redrawn = hobby.open_curve(before + [Knot { ..pin[0], tension, is_straight }] + other)
+  for tension in [pin.tension, 0.75, 1e6] {
+    redrawn = hobby.open_curve(before + [Knot { ..pin, tension, is_straight }] + other)
     expect redrawn[..before.size] == pieces[..before.size]
   }
 
-  expect hobby.open_curve(other + pin + after).last_items(after.size)
+  expect hobby.open_curve(other + [pin] + after).last_items(after.size)
     == pieces.last_items(after.size)
 }
 

@@ -3,24 +3,53 @@ import hobby { Knot, Piece }
 
 import ./helpers { piece_of }
 
+pub type Sketch = List<SketchedKnot> where it.size <= 14
+
 // A generated knot. It's on a small grid, so that repeats, U-turns and points in a row are common.
-pub data Mark { x: i8, y: i8, style: Style, pin: (i8, i8), tension: u8, stretch: Style }
+pub data SketchedKnot {
+  x: i8,
+  y: i8,
+  kind_roll: Roll,
+  pin: (i8, i8),
+  tension: u8,
+  straight_roll: Roll,
+}
 
-// Most marks are smooth, and most stretches aren't straight, so that long runs are common too.
-pub type Style = Int where 0 <= it <= 9
+// A roll of a die with ten sides. Most rolls give a smooth knot with no straight mark, so that long
+// runs are common too.
+pub type Roll = Int where 0 <= it <= 9
 
-pub type Sketch = List<Mark> where it.size <= 14
+type Kind = smooth | corner | pinned | repeat
 
-pub fn knots_of(marks: [Mark]) -> List<Knot> {
+table kind_of(roll: Roll) -> Kind {
+  3      => :corner
+  4 or 5 => :pinned
+  6      => :repeat
+  else   => :smooth
+}
+
+fn is_marked_straight(roll: Roll) -> Bool { roll is 2 | 7 }
+
+// Returns it as a smooth knot, whatever kind was rolled.
+pub fn SketchedKnot.smooth(self) -> Knot {
+  knot = Knot(F64(@x), F64(@y)).with_tension(0.75 + F64(@tension) / 16.0)
+  if is_marked_straight(@straight_roll) { knot.straight() } else { knot }
+}
+
+// Returns it as a pinned knot, whatever kind was rolled, or none if its pin has no direction.
+pub fn SketchedKnot.pinned(self) -> Knot? {
+  if @pin == (0, 0) { none } else { @smooth().pinned(F64(@pin.0), F64(@pin.1)) }
+}
+
+pub fn knots_of(sketch: [SketchedKnot]) -> List<Knot> {
   var knots = List<Knot>()
-  for mark in marks {
-    var knot = Knot(F64(mark.x), F64(mark.y)).with_tension(0.75 + F64(mark.tension) / 16.0)
-    if mark.stretch is 2 | 7 { knot = knot.straight() }
-    knots.push(match mark.style {
-      3 => knot.corner()
-      4 | 5 if mark.pin != (0, 0) => knot.pinned(F64(mark.pin.0), F64(mark.pin.1))
-      6 => Knot { ..knot, point: knots.last()?.point else knot.point }
-      else => knot
+  for sketched in sketch {
+    knot = sketched.smooth()
+    knots.push(match kind_of(sketched.kind_roll) {
+      :smooth => knot
+      :corner => knot.corner()
+      :pinned => sketched.pinned() else knot
+      :repeat => Knot { ..knot, point: knots.last()?.point else knot.point }
     })
   }
 
