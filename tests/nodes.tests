@@ -1,23 +1,11 @@
+// Where `between` cuts a curve. The close calls are in along_edges.tests and touching_nodes.tests.
 import hobby { Knot, Node, Piece, Point, box, circle }
-import math { tau }
 
 import ./support/generated { Sketch, knots_of }
 import ./support/helpers {
-  curve, expect_piece, is_near, measured, moved, piece_of, point, polyline,
+  curve, expect_ends, expect_piece, is_near, measured, moved, piece_of, point, polyline,
 }
-import ./support/samples { bent_line, racetrack, ring, teardrop, two_repeats }
-
-fn arch() -> List<Piece> { hobby.open_curve([Knot(0, 0), Knot(100, 60), Knot(200, 0)]) }
-
-fn expect_ends(part: [Piece], start: Point, end: Point, tolerance: F64) {
-  expect is_near(part[0].start, start, tolerance)
-    and is_near(part[part.size - 1].end, end, tolerance)
-}
-
-fn expect_line(part: [Piece], start: Point, end: Point) {
-  expect part.size == 1 and measured(part).length().is_near((end - start).length(), 1e-9)
-  expect_ends(part, start, end, 1e-9)
-}
+import ./support/samples { arch, ring, teardrop }
 
 test "a part goes from a box's edge to a circle's" {
   part = measured(arch()).between(box(-40, -15, 40, 15), circle(200, 0, 25))
@@ -33,50 +21,6 @@ test "nothing is left if the nodes overlap along the curve, or it never leaves o
   expect whole.between(circle(0, 0, 150), circle(200, 0, 150)).is_empty()
   expect whole.between(start: circle(0, 0, 200)).is_empty()
   expect whole.between(end: box(0, 0, 200, 99)).is_empty()
-}
-
-test "nothing is left between nodes that touch" (pick: u8) {
-  line = measured(hobby.open_curve([Knot(0, 0), Knot(60, 80).with_tension(3), Knot(120, 160)]))
-  edge = (F64(pick) + 1.0) / 2.25
-  expect line.between(circle(0, 0, edge), circle(120, 160, 200.0 - edge)).is_empty()
-  expect measured(arch()).between(box(0, 0, edge, 99), box(edge, 0, 200, 99)).is_empty()
-}
-
-fn line_between(from: Point, to: Point, start: Node, end: Node) -> List<Piece> {
-  measured(hobby.open_curve([Knot { point: from }, Knot { point: to }])).between(start, end)
-}
-
-test "nothing is left between nodes that touch, and are far larger than the curve" {
-  (from, start, end) = each(
-    (point(-3, 8), circle(-600, 0, 600), circle(600, 0, 600)),
-    (point(-1, 0), circle(-800, 0, 800), circle(800, 0, 800)),
-    (point(-2, -3), box(-10, -10, 10, 0), circle(0, 7000, 7000)),
-  )
-
-  expect line_between(from, -from, start, end).is_empty()
-}
-
-test "a small gap between large circles keeps its part" {
-  part = line_between(point(-1, 0), point(1, 0), circle(-800, 0, 799.999999), circle(800, 0, 800))
-  expect_line(part, point(-0.000001, 0), point(0, 0))
-}
-
-test "a curve that goes round outside two nodes that touch keeps its part" {
-  whole = measured(hobby.open_curve([Knot(0, 0), Knot(50, 50), Knot(100, 0)]))
-  part = whole.between(circle(0, 0, 50), circle(100, 0, 50))
-  expect part.size == 2 and measured(part).length().is_near(52.3789, 5e-5)
-  expect_ends(part, point(24.9917, 43.3061), point(75.0083, 43.3061), 5e-5)
-}
-
-test "a curve that traces a circle leaves nothing outside it, but one that bulges keeps its part" {
-  node = circle(0, 0, 100)
-  knots = List.filled_by(1000, at => {
-    angle = tau * F64(at) / 1000.0
-    Knot(100.0 * angle.cos(), 100.0 * angle.sin())
-  })
-
-  expect measured(hobby.closed_curve(knots), true).between(node, node).is_empty()
-  expect measured(ring(), true).between(node, node) == ring()
 }
 
 test "an end that has no node, or isn't in it, stays as it is" {
@@ -107,57 +51,6 @@ test "the first exit and the last entry count, on a curve that goes in and out" 
   expect_ends(part, point(30, 0), point(70, 20), 1e-12)
 }
 
-test "a node includes its edge" {
-  // The line's second piece runs along the box's side, and the ring touches all four sides.
-  expect_ends(
-    measured(bent_line()).between(box(0, 0, 30, 70)),
-    point(30, 70),
-    point(30, 100),
-    1e-12,
-  )
-  expect measured(ring(), true).between(box(-100, -100, 100, 100)).is_empty()
-  expect measured(bent_line()).between(circle(0, 0, 50)) == bent_line()[1..]
-  expect measured(bent_line()).between(circle(0, 0, 0), box(30, 100, 30, 100)) == bent_line()
-  expect measured(two_repeats()).between(box(0, 0, 100, 0)) == two_repeats()[2..3]
-}
-
-test "a curve that peels away from an edge leaves at its knot" {
-  pieces = hobby.open_curve([Knot(0, 15), Knot(10, 15).pinned(1, 0), Knot(30, 25)])
-  expect measured(pieces).between(box(-40, -15, 40, 15)) == pieces[1..]
-}
-
-test "a curve that runs along the side of the start's box hasn't left it" {
-  knots = each(
-    [Knot(0, 0).pinned(6.123233995736766e-17, 1), Knot(0, 100)],
-    [Knot(0, 0), Knot(6.123233995736766e-15, 100)],
-  )
-
-  part = measured(hobby.open_curve(knots)).between(start: box(-40, -15, 0, 15))
-  expect_line(part, point(0, 15), point(0, 100))
-}
-
-test "a curve that runs along the side of the end's box has entered it" {
-  pieces = hobby.open_curve([Knot(100, 0), Knot(0, 0).pinned(-1, 1.2246467991473532e-16)])
-  part = measured(pieces).between(end: each(box(-30, 0, 30, 20), box(-30, -20, 30, 0)))
-  expect_line(part, point(100, 0), point(30, 0))
-}
-
-test "a racetrack that begins along a box's side is cut at that side's end" {
-  part = measured(racetrack(), true).between(box(-10, -10, 40, 0), circle(0, 0, 30))
-  expect part.size == 4 and measured(part).length().is_near(318.7173, 5e-5)
-  expect_ends(part, point(40, 0), point(-26.1871, 14.6368), 5e-5)
-}
-
-test "a curve that goes to and fro along a box's side never leaves it" {
-  pieces = hobby.open_curve([Knot(0, 0), Knot(10, 0).straight(), Knot(5, 0)])
-  expect measured(pieces).between(start: box(-20, 0, 40, 20)).is_empty()
-}
-
-test "a curve that's pinned just out of a box's side leaves at once" {
-  pieces = hobby.open_curve([Knot(0, 0).pinned(1e-9, 1), Knot(0, 100)])
-  expect measured(pieces).between(start: box(-40, -15, 0, 15)) == pieces
-}
-
 // This is the parabola y = 9 - (x - 3)², from x = 0 to 9. Its top is a third of the way along.
 fn parabola() -> Piece {
   piece_of([(0.0, 0.0), (3.0, 18.0), (6.0, 9.0), (9.0, -27.0)])
@@ -182,12 +75,6 @@ test "a curve leaves a circle however briefly it's outside, at any size, but not
   expect start.x < 3.0 and start.x.is_near(3.0, 2.0 * depth.sqrt())
   expect (start - point(3, -11)).length().is_near(20.0 - depth, 1e-13)
   expect whole.between(Node.circle(center, 20.0 * scale)).is_empty()
-}
-
-test "a corner that's outside by one float has left the node" {
-  tip = F64(100).nextafter(999.0)
-  pieces = polyline([(0.0, 0.0), (tip, 0.0), (0.0, 9.0)])
-  expect measured(pieces).between(each(box(0, 0, 100, 9), circle(0, 0, 100))) == pieces[1..]
 }
 
 test "a node may be as large as floats allow" {

@@ -83,3 +83,13 @@ pub fn expect_piece(piece: Piece, points: [(F64, F64); 4]) {
   expect is_near(piece.start_handle, expected.start_handle, 5e-5)
   expect is_near(piece.end_handle, expected.end_handle, 5e-5)
 }
+
+pub fn expect_ends(part: [Piece], start: Point, end: Point, tolerance: F64) {
+  expect is_near(part[0].start, start, tolerance)
+    and is_near(part[part.size - 1].end, end, tolerance)
+}
+
+pub fn expect_line(part: [Piece], start: Point, end: Point) {
+  expect part.size == 1 and measured(part).length().is_near((end - start).length(), 1e-9)
+  expect_ends(part, start, end, 1e-9)
+}

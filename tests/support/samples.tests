@@ -7,6 +7,8 @@ pub fn bent_line() -> List<Piece> {
   hobby.open_curve([Knot(0, 0), Knot(30, 40).corner(), Knot(30, 100)])
 }
 
+pub fn arch() -> List<Piece> { hobby.open_curve([Knot(0, 0), Knot(100, 60), Knot(200, 0)]) }
+
 // The five points that the MetaPost manual uses to introduce curves.
 pub fn spiral_knots() -> List<Knot> {
   knots_at([(0.0, 0.0), (60.0, 40.0), (40.0, 90.0), (10.0, 70.0), (30.0, 50.0)])
