@@ -1,8 +1,5 @@
 import ./tests/support/helpers { expect_handles, handles_of, is_near, point, repeat_piece }
-import ./tests/support/samples { spiral_knots }
-
-// Hobby's handle length for a quarter of the unit circle.
-const quarter = 4.0 * (F64(2).sqrt() - 1.0) / 3.0
+import ./tests/support/samples { quarter, spiral_knots }
 
 test "a tension is kept, whether it's set before or after the join" {
   (knot, point) = (Knot(2, 5), Point { x: 2.0, y: 5.0 })
@@ -63,9 +60,6 @@ expect open_curve([]).is_empty()
 
 expect open_curve([Knot(2, 5)]) == [repeat_piece(point(2, 5))]
 
-expect open_curve([Knot(2, 5), Knot(2, 5), Knot(2, 5)])
-  == [repeat_piece(point(2, 5)), repeat_piece(point(2, 5))]
-
 test "a corner ends one curve and starts another" {
   var knots = spiral_knots()
   knots[2] = knots[2].corner()
@@ -75,28 +69,6 @@ test "a corner ends one curve and starts another" {
 test "corners in a row are joined by lines" {
   pieces = open_curve([Knot(0, 0), Knot(3, 0).corner(), Knot(3, 3).corner(), Knot(0, 3)])
   expect_handles(pieces, [[1.0, 0.0, 2.0, 0.0], [3.0, 1.0, 3.0, 2.0], [2.0, 3.0, 1.0, 3.0]], 1e-14)
-}
-
-test "a repeated point gets a piece of its own, and acts as a corner" {
-  knots = spiral_knots()
-  (before, after) = (knots[..3], knots[2..])
-  expect open_curve(before + after)
-    == open_curve(before) + [repeat_piece(point(40, 90))] + open_curve(after)
-}
-
-test "points that are one float apart are a repeat" {
-  next = F64(1).nextafter(2.0)
-  pieces = open_curve([Knot(0, -1), Knot(1, 0), Knot(next, 0), Knot(2, -1)])
-  expect pieces[..1] == open_curve([Knot(0, -1), Knot(1, 0)])
-  expect pieces[2..] == open_curve([Knot(next, 0), Knot(2, -1)])
-}
-
-test "at the origin, they aren't" {
-  pieces = open_curve([Knot(-1, -1), Knot(0, 0), Knot(5e-324, 0), Knot(1, -1)])
-
-  // So short a stretch is stiff, so the curve is level there, where a corner would give two lines.
-  expect pieces[0].end_handle.y.is_near(0.0, 1e-14) and pieces[0].end_handle.x < -0.5
-  expect pieces[2].start_handle.y.is_near(0.0, 1e-14) and pieces[2].start_handle.x > 0.5
 }
 
 test "a pin at either end or at both bends a single piece" {
@@ -144,26 +116,6 @@ test "handles stop at four chords when both pins point backward" {
 test "they do so on a slant too, however tight the stretch" {
   pieces = open_curve([Knot(0, 0).pinned(-1, -1).with_tension(1e16), Knot(1, 1).pinned(-1, -1)])
   expect_handles(pieces, [[-4.0, -4.0, 5.0, 5.0]], 1e-14)
-}
-
-test "a repeat with two pins is a corner with chosen directions" {
-  pieces = open_curve([Knot(1, 0), Knot(0, 1).pinned(-1, 0), Knot(0, 1).pinned(0, 1), Knot(1, 2)])
-  expect_handles(
-    pieces,
-    [[1.0, quarter, quarter, 1.0], [0.0, 1.0, 0.0, 1.0], [0.0, 1.0 + quarter, 1.0 - quarter, 2.0]],
-    1e-14,
-  )
-}
-
-test "a pin on a copy that has no side of its own does nothing" {
-  rest = [Knot(0, 0), Knot(3, 0)]
-  expect open_curve([Knot(0, 0).pinned(0, 1)] + rest)
-    == [repeat_piece(point(0, 0))] + open_curve(rest)
-  expect open_curve(rest + [Knot(3, 0).pinned(0, 1)])
-    == open_curve(rest) + [repeat_piece(point(3, 0))]
-
-  pieces = open_curve([Knot(0, 0).pinned(0, 1), Knot(0, 0), Knot(100, 0)])
-  expect_handles(pieces[1..], [[33.3333, 0.0, 66.6667, 0.0]], 5e-5)
 }
 
 test "tension shortens a piece's handles in proportion" {
@@ -242,11 +194,6 @@ test "a loop with a corner is the open curve from that corner and back" {
   (a, b, c) = (Knot(0, 0), Knot(4, 9).corner(), Knot(8, 1))
   open = open_curve([b, c, a, b])
   expect closed_curve([a, b, c]) == [open[2], open[0], open[1]]
-}
-
-test "a loop whose last point is its first has a repeat there" {
-  knots = spiral_knots() + [Knot(0, 0)]
-  expect closed_curve(knots) == open_curve(knots) + [repeat_piece(point(0, 0))]
 }
 
 test "a point that isn't finite is refused" {

@@ -2,8 +2,8 @@ import hobby { Knot, Piece }
 
 import ./support/generated { GridPiece, Sketch, SketchedKnot, knots_of, piece_on, share_of }
 import ./support/helpers {
-  arriving, curve, expect_piece, is_near, is_repeat_piece, leaving, measured, moved, piece_of,
-  point, repeat_piece,
+  arriving, curve, expect_piece, is_near, is_repeat_piece, knots_at, leaving, measured, moved,
+  piece_of, point, repeat_piece,
 }
 import ./support/samples { bent_line, cusp, doubling_back, racetrack, ring, spiral, two_repeats }
 
@@ -73,6 +73,28 @@ test "where a repeat's copies differ, a part starts on the spot and ends where i
   expect whole.part(near, near) == [repeat_piece(point(far, 0))]
   expect whole.spot(near - 1e-14).point == point(near, 0)
   expect whole.part(near - 1e-14, 9) == pieces[1..]
+}
+
+// The repeat's first copy is at x = 0.3, and its second at this x.
+fn with_repeat(x: F64) -> List<Knot> { knots_at([(0.0, 0.0), (0.3, 1.0), (x, 1.0), (1.0, 0.0)]) }
+
+fn both_sides(x: F64) -> List<Piece> {
+  whole = measured(hobby.open_curve(with_repeat(x)))
+  repeat = whole.knot_distances()[1]
+  whole.part(0, repeat) + whole.part(repeat, whole.length())
+}
+
+fn lap_from_repeat(x: F64) -> List<Piece> {
+  whole = measured(hobby.closed_curve(with_repeat(x)), true)
+  repeat = whole.knot_distances()[1]
+  whole.part(repeat, repeat + 2.0 * whole.length())
+}
+
+test "parts join at a repeat, and a lap from it closes, only if its copies are equal" {
+  expect hobby.measure_open(both_sides(0.1 + 0.2)) fails :gap(1)
+  expect hobby.measure_closed(lap_from_repeat(0.1 + 0.2)) fails :gap(0)
+  expect hobby.measure_open(both_sides(0.3)) succeeds
+  expect hobby.measure_closed(lap_from_repeat(0.3)) succeeds
 }
 
 test "a repeat where a loop closes is kept only in a part that runs through it" {

@@ -1,12 +1,50 @@
-// Points that differ only by rounding are a repeat, and points that differ by more aren't.
+// Which points are a repeat, and how a curve is drawn through one. Measuring at a repeat is in
+// lengths.tests, spots.tests and parts.tests.
 import hobby { Knot, Point, closed_curve, open_curve }
 import math { tau }
 import random
 
-import ./support/helpers { expect_handles, knots_at, repeat_piece }
+import ./support/generated { ShortStep, Sketch, knots_of }
+import ./support/helpers { expect_handles, is_repeat, knots_at, point, repeat_piece }
+import ./support/samples { quarter, spiral_knots }
 
 // Handles are written here to four decimal places.
 const tolerance = 5e-5
+
+expect open_curve([Knot(2, 5), Knot(2, 5), Knot(2, 5)])
+  == [repeat_piece(point(2, 5)), repeat_piece(point(2, 5))]
+
+test "a repeated point gets a piece of its own, and acts as a corner" {
+  knots = spiral_knots()
+  (before, after) = (knots[..3], knots[2..])
+  expect open_curve(before + after)
+    == open_curve(before) + [repeat_piece(point(40, 90))] + open_curve(after)
+}
+
+test "a repeat with two pins is a corner with chosen directions" {
+  pieces = open_curve([Knot(1, 0), Knot(0, 1).pinned(-1, 0), Knot(0, 1).pinned(0, 1), Knot(1, 2)])
+  expect_handles(
+    pieces,
+    [[1.0, quarter, quarter, 1.0], [0.0, 1.0, 0.0, 1.0], [0.0, 1.0 + quarter, 1.0 - quarter, 2.0]],
+    1e-14,
+  )
+}
+
+test "a pin on a copy that has no side of its own does nothing" {
+  rest = [Knot(0, 0), Knot(3, 0)]
+  expect open_curve([Knot(0, 0).pinned(0, 1)] + rest)
+    == [repeat_piece(point(0, 0))] + open_curve(rest)
+  expect open_curve(rest + [Knot(3, 0).pinned(0, 1)])
+    == open_curve(rest) + [repeat_piece(point(3, 0))]
+
+  pieces = open_curve([Knot(0, 0).pinned(0, 1), Knot(0, 0), Knot(100, 0)])
+  expect_handles(pieces[1..], [[33.3333, 0.0, 66.6667, 0.0]], 5e-5)
+}
+
+test "a loop whose last point is its first has a repeat there" {
+  knots = spiral_knots() + [Knot(0, 0)]
+  expect closed_curve(knots) == open_curve(knots) + [repeat_piece(point(0, 0))]
+}
 
 test "a loop that ends within rounding of its first point has a repeat there" {
   knots = [
@@ -73,6 +111,21 @@ test "each pair that's under the limit is a repeat, even if the gaps add up to m
   )
 }
 
+test "points that are one float apart are a repeat" {
+  next = F64(1).nextafter(2.0)
+  pieces = open_curve([Knot(0, -1), Knot(1, 0), Knot(next, 0), Knot(2, -1)])
+  expect pieces[..1] == open_curve([Knot(0, -1), Knot(1, 0)])
+  expect pieces[2..] == open_curve([Knot(next, 0), Knot(2, -1)])
+}
+
+test "at the origin, they aren't" {
+  pieces = open_curve([Knot(-1, -1), Knot(0, 0), Knot(5e-324, 0), Knot(1, -1)])
+
+  // So short a stretch is stiff, so the curve is level there, where a corner would give two lines.
+  expect pieces[0].end_handle.y.is_near(0.0, 1e-14) and pieces[0].end_handle.x < -0.5
+  expect pieces[2].start_handle.y.is_near(0.0, 1e-14) and pieces[2].start_handle.x > 0.5
+}
+
 test "a pair that's just over the limit isn't a repeat" {
   pieces = open_curve([Knot(900, 0), Knot(1000, 0), Knot(1000, 1.1e-9), Knot(900, 100)])
   expect_handles(
@@ -99,4 +152,24 @@ test "the limit is set by the largest coordinate, and a gap has to be less than 
   if each(false, true) { points.reverse() }
   knots = knots_at(points.map(((x, y)) => if is_upright { (y, x) } else { (x, y) }))
   expect (open_curve(knots) == [repeat_piece(knots[0].point, knots[1].point)]) == is_repeat
+}
+
+test "the two sides of a repeat are separate curves, whether or not its points are equal" (
+  left: Sketch,
+  right: Sketch,
+  step: ShortStep,
+) {
+  before = knots_of(left)
+  var after = knots_of(right)
+  if before.size < 2 or after.size < 2 { return }
+  start = before[before.size - 1].point
+  end = step.after(start)
+  if not is_repeat(start, end) { return }
+  after[0].point = end
+
+  dot = repeat_piece(start, end)
+  expect open_curve(before + after) == open_curve(before) + [dot] + open_curve(after)
+
+  // Here the repeat is where the loop closes.
+  expect closed_curve(after + before) == open_curve(after + before) + [dot]
 }

@@ -1,10 +1,9 @@
 // Tries the rules in NOTES.md on generated paths, looking only at the pieces that come back.
 import hobby { Knot, Piece, Point }
 
-import ./support/generated { Sketch, SketchedKnot, knots_of }
+import ./support/generated { ShortStep, Sketch, SketchedKnot, knots_of }
 import ./support/helpers {
-  arriving, curve, ends_are_a_repeat, expect_handles, handles_of, is_near, is_repeat, knots_at,
-  leaving, repeat_piece, unit,
+  arriving, curve, ends_are_a_repeat, expect_handles, handles_of, is_near, knots_at, leaving, unit,
 }
 
 test "one piece joins each point to the next" (sketch: Sketch, is_closed: Bool) {
@@ -86,15 +85,6 @@ test "no tension makes a kink or loses a pin, at any size or place" (
   expect_pins_followed(knots, is_closed, 0.002)
 }
 
-// A step from a point, which is from about 1e-9 of its coordinates down to less than one float.
-type ShortStep { x: i8, y: i8, halvings: Halvings }
-
-type Halvings = Int where 36 <= it <= 56
-
-fn ShortStep.after(self, point: Point) -> Point {
-  point + Point { x: F64(@x), y: F64(@y) } * point.max_abs_component().ldexp(-@halvings)
-}
-
 test "however short a piece is, it's a repeat's or it makes no kink and loses no pin" (
   sketch: Sketch,
   steps: [ShortStep?; 14],
@@ -115,27 +105,6 @@ test "however short a piece is, it's a repeat's or it makes no kink and loses no
     expect (piece.start_handle == piece.start) == ends_are_a_repeat(piece)
     expect (piece.end_handle == piece.end) == ends_are_a_repeat(piece)
   }
-}
-
-test "the two sides of a repeat are separate curves, whether or not its points are equal" (
-  left: Sketch,
-  right: Sketch,
-  step: ShortStep,
-) {
-  before = knots_of(left)
-  var after = knots_of(right)
-  if before.size < 2 or after.size < 2 { return }
-  start = before[before.size - 1].point
-  end = step.after(start)
-  if not is_repeat(start, end) { return }
-  after[0].point = end
-
-  dot = repeat_piece(start, end)
-  expect hobby.open_curve(before + after)
-    == hobby.open_curve(before) + [dot] + hobby.open_curve(after)
-
-  // Here the repeat is where the loop closes.
-  expect hobby.closed_curve(after + before) == hobby.open_curve(after + before) + [dot]
 }
 
 test "a path on whole coordinates that doubles straight back turns from x toward y" (

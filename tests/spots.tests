@@ -1,7 +1,9 @@
 import hobby { Knot, Point, Spot }
 
 import ./support/generated { GridPiece, Sketch, knots_of, piece_on, share_of }
-import ./support/helpers { curve, ends_are_a_repeat, is_near, measured, moved, piece_of, point }
+import ./support/helpers {
+  curve, ends_are_a_repeat, is_near, measured, moved, piece_of, point, polyline,
+}
 import ./support/samples { bent_line, cusp, doubling_back, ring, spiral, teardrop, two_repeats }
 import ./support/tracing { traced_point }
 
@@ -56,6 +58,13 @@ test "at a repeat the curve leaves, and at its end it arrives" {
 test "a spot just short of a corner is on it, but keeps its own direction" {
   spot = measured(bent_line()).spot(50.0 - each(1e-14, 1e-9))
   expect spot.point == point(30, 40) and is_near(heading(spot), point(0.6, 0.8), 1e-14)
+}
+
+test "a corner's own distance gives the leaving direction, where a lap more may not" {
+  whole = measured(polyline([(0.0, 0.0), (100.0, 50.0), (0.0, 100.0)], true), true)
+  distance = whole.knot_distances()[1]
+  expect whole.spot(distance).direction is some(leaving) and leaving.x < 0.0
+  expect whole.spot(distance + whole.length()).direction is some(arriving) and arriving.x > 0.0
 }
 
 test "distances follow a piece that doubles back" {

@@ -122,6 +122,16 @@ test "a square that's marked on every side bends on every side, unless its knots
   expect hobby.measure_closed(square).length() == 400.0
 }
 
+test "two points and one mark make a flat loop, and a third point makes a D" {
+  flat = closed_curve([Knot(0, 0).straight(), Knot(100, 0)])
+  expect flat.all(piece => piece.start_handle.y.abs() < 1e-9 and piece.end_handle.y.abs() < 1e-9)
+
+  d = closed_curve([Knot(0, 0).corner().straight(), Knot(100, 0).corner(), Knot(50, 50)])
+  expect d[0].start_handle.y == 0.0 and d[0].end_handle.y == 0.0
+  expect is_near(d[1].start_handle, point(100, 27.6142), 5e-5)
+  expect is_near(d[2].end_handle, point(0, 27.6142), 5e-5)
+}
+
 test "both are straight if they're in line, or meet at a corner" {
   in_line = open_curve([Knot(0, 0).straight(), Knot(3, 3).straight(), Knot(9, 9), Knot(9, 0)])
   expect_handles(in_line[..2], [[1.0, 1.0, 2.0, 2.0], [5.0, 5.0, 7.0, 7.0]], 1e-14)

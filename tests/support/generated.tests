@@ -1,5 +1,5 @@
 // The types of generated inputs, and the knots, pieces and numbers that they stand for.
-import hobby { Knot, Piece }
+import hobby { Knot, Piece, Point }
 
 import ./helpers { piece_of }
 
@@ -68,3 +68,12 @@ pub fn piece_on(grid: GridPiece) -> Piece {
 
 // A generated share of a length, from 0 to 1.
 pub fn share_of(pick: u8) -> F64 { F64(Int(pick) * 101 % 256) / 255.0 }
+
+// A step from a point, which is from about 1e-9 of its coordinates down to less than one float.
+pub data ShortStep { x: i8, y: i8, halvings: Halvings }
+
+pub type Halvings = Int where 36 <= it <= 56
+
+pub fn ShortStep.after(self, point: Point) -> Point {
+  point + Point { x: F64(@x), y: F64(@y) } * point.max_abs_component().ldexp(-@halvings)
+}

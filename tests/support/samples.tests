@@ -16,6 +16,9 @@ pub fn spiral_knots() -> List<Knot> {
 
 pub fn spiral() -> List<Piece> { hobby.open_curve(spiral_knots()) }
 
+// Hobby's handle length for a quarter of the unit circle.
+pub const quarter = 4.0 * (F64(2).sqrt() - 1.0) / 3.0
+
 pub fn ring() -> List<Piece> {
   hobby.closed_curve([Knot(100, 0), Knot(0, 100), Knot(-100, 0), Knot(0, -100)])
 }
