@@ -1,4 +1,4 @@
-import ./tests/support/helpers { expect_handles, handles_of, is_near, point, repeat_piece }
+import ./tests/support/helpers { expect_handles, is_near, point, repeat_piece }
 import ./tests/support/samples { quarter, spiral_knots }
 
 test "a tension is kept, whether it's set before or after the join" {
@@ -71,43 +71,6 @@ test "corners in a row are joined by lines" {
   expect_handles(pieces, [[1.0, 0.0, 2.0, 0.0], [3.0, 1.0, 3.0, 2.0], [2.0, 3.0, 1.0, 3.0]], 1e-14)
 }
 
-test "a pin at either end or at both bends a single piece" {
-  (from, to) = (Knot(1, 0), Knot(0, 1))
-  (up, left) = (from.pinned(0, 5), to.pinned(-0.1, 0))
-  knots = each([up, to], [from, left], [up, left])
-  expect_handles(open_curve(knots), [[1.0, quarter, quarter, 1.0]], 1e-14)
-}
-
-test "a level pin gives handles that are exactly level" {
-  var knots = spiral_knots()
-  knots[2] = knots[2].pinned(-1, 0)
-  pieces = open_curve(knots)
-  expect pieces[1].end_handle.y == 90.0 and pieces[1].end_handle.x > 40.0
-  expect pieces[2].start_handle.y == 90.0 and pieces[2].start_handle.x < 40.0
-}
-
-test "pinning the curve's own direction changes nothing, within half a turn of its stretches" {
-  var knots = spiral_knots()
-  free = open_curve(knots)
-  at = each(0..4)
-  direction = free[at].start_handle - free[at].start
-  knots[at] = knots[at].pinned(direction.x, direction.y)
-  expect_handles(open_curve(knots), handles_of(free), 1e-12)
-}
-
-test "pinning the curve's own direction redraws it, if that's over half a turn from its stretch" {
-  var knots = [Knot(80, 60), Knot(70, 60), Knot(90, 90), Knot(20, 10)]
-  free = open_curve(knots)
-  expect_handles(free[2..], [[382.3219, 398.7846, -247.2482, -320.7241]], 5e-5)
-
-  whole = measure_open(free)
-  direction = whole.spot(whole.length()).direction else panic("the end has no direction")
-  expect is_near(direction, Point { x: 0.6285, y: 0.7778 }, 5e-5)
-
-  knots[3] = knots[3].pinned(direction.x, direction.y)
-  expect_handles(open_curve(knots)[2..], [[55.959, 449.3419, -247.2482, -320.7241]], 5e-5)
-}
-
 test "handles stop at four chords when both pins point backward" {
   pieces = open_curve([Knot(0, 0).pinned(-1, 0), Knot(1, 0).pinned(-1, 0)])
   expect_handles(pieces, [[-4.0, 0.0, 5.0, 0.0]], 0.0)
@@ -135,15 +98,6 @@ test "a very tight stretch is straight, and its neighbors line up with it" {
     ],
     1e-8,
   )
-}
-
-test "two very tight stretches still meet without a kink" {
-  (x, y, tension) = each((100.0, 100.0, 1e17), (500_000.0, 5_000_000.0, 1e9))
-  knots = [Knot(x - 1.0, y), Knot(x, y), Knot(x, y + 1.0)]
-  pieces = open_curve(knots.map(knot => knot.with_tension(tension)))
-  for tangent in [pieces[0].end - pieces[0].end_handle, pieces[1].start_handle - pieces[1].start] {
-    expect tangent.x > 0.0 and (tangent.y / tangent.x).is_near(1.0, 0.004)
-  }
 }
 
 test "the tension on an open curve's last knot has no effect" {

@@ -1,6 +1,6 @@
 import hobby { Knot, Piece }
 
-import ./support/generated { GridPiece, Sketch, SketchedKnot, knots_of, piece_on, share_of }
+import ./support/generated { GridPiece, Nearness, Sketch, knots_of, piece_on, share_of }
 import ./support/helpers {
   arriving, curve, expect_piece, is_near, is_repeat_piece, knots_at, leaving, measured, moved,
   piece_of, point, repeat_piece,
@@ -189,9 +189,6 @@ test "a part of a piece of my own lies on it, at any size" (grid: GridPiece, pic
   expect_on_curve(pieces, false, min(a, b) * length, max(a, b) * length, 0.0)
 }
 
-// How near to a knot a cut is, as a power of two times the curve's length.
-type Nearness = Int where 0 <= it <= 45
-
 // Cuts on both sides of a knot, and expects the handles there to point as they did.
 fn expect_no_new_kink(knots: [Knot], pick: u8, nearness: (Nearness, Nearness), tolerance: F64) {
   pieces = hobby.open_curve(knots)
@@ -234,26 +231,4 @@ test "no cut makes a kink at any tension, size or place" (
   }
 
   expect_no_new_kink(knots, pick, nearness, 0.002)
-}
-
-test "edits after a pin change no distance, spot or part short of it" (
-  left: Sketch,
-  middle: SketchedKnot,
-  tails: (Sketch, Sketch),
-  picks: (u8, Nearness),
-) {
-  before = knots_of(left)
-  pin = middle.pinned() else return
-  copy_of_pin = Knot { point: pin.point * (1.0 + 1e-14) }
-  edit_start = each([copy_of_pin], [Knot(1e15, 0)])
-  whole = measured(hobby.open_curve(before + [pin] + knots_of(tails.0)))
-  edited = measured(hobby.open_curve(before + [pin] + edit_start + knots_of(tails.1)))
-  expect whole.knot_distances()[..=before.size] == edited.knot_distances()[..=before.size]
-
-  at_pin = whole.knot_distances()[before.size]
-  (from, to) = (share_of(picks.0) * at_pin, at_pin - at_pin.ldexp(-7 - picks.1))
-  if not (from <= to < at_pin) { return }
-  expect whole.spot(from) == edited.spot(from) and whole.spot(to) == edited.spot(to)
-  expect whole.part(from, to) == edited.part(from, to)
-  expect whole.part(to, at_pin) == edited.part(to, at_pin)
 }

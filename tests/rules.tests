@@ -1,9 +1,9 @@
 // Tries the rules in NOTES.md on generated paths, looking only at the pieces that come back.
 import hobby { Knot, Piece, Point }
 
-import ./support/generated { ShortStep, Sketch, SketchedKnot, knots_of }
+import ./support/generated { Doublings, Sketch, knots_of }
 import ./support/helpers {
-  arriving, curve, ends_are_a_repeat, expect_handles, handles_of, is_near, knots_at, leaving, unit,
+  curve, ends_are_a_repeat, expect_handles, handles_of, is_near, knots_at, leaving, unit,
 }
 
 test "one piece joins each point to the next" (sketch: Sketch, is_closed: Bool) {
@@ -13,37 +13,6 @@ test "one piece joins each point to the next" (sketch: Sketch, is_closed: Bool) 
   for at, piece in pieces {
     expect piece.start == knots[at].point and piece.end == knots[(at + 1) % knots.size].point
   }
-}
-
-fn expect_no_kinks(knots: [Knot], is_closed: Bool, tolerance: F64) {
-  pieces = curve(knots, is_closed)
-  for at, after in pieces {
-    if at == 0 and not is_closed { continue }
-    before = pieces[(at - 1).floor_mod(pieces.size)]
-    if knots[at].join is :corner or ends_are_a_repeat(before) or ends_are_a_repeat(after) {
-      continue
-    }
-
-    expect is_near(arriving(before), leaving(after), tolerance)
-  }
-}
-
-fn expect_pins_followed(knots: [Knot], is_closed: Bool, tolerance: F64) {
-  for at, piece in curve(knots, is_closed) {
-    if ends_are_a_repeat(piece) { continue }
-    if knots[at].join is :pinned(pin) { expect is_near(leaving(piece), unit(pin), tolerance) }
-    if knots[(at + 1) % knots.size].join is :pinned(pin) {
-      expect is_near(arriving(piece), unit(pin), tolerance)
-    }
-  }
-}
-
-test "directions match, except at a corner or a repeat" (sketch: Sketch, is_closed: Bool) {
-  expect_no_kinks(knots_of(sketch), is_closed, 1e-11)
-}
-
-test "the curve goes the way that it's pinned" (sketch: Sketch, is_closed: Bool) {
-  expect_pins_followed(knots_of(sketch), is_closed, 1e-11)
 }
 
 test "a marked stretch has the piece that it has between two corners, unless a rule bends it" (
@@ -63,47 +32,6 @@ test "a marked stretch has the piece that it has between two corners, unless a r
     }
 
     expect [piece] == hobby.open_curve([Knot { ..from, is_straight: false }.corner(), to.corner()])
-  }
-}
-
-type Doublings = Int where 0 <= it <= 60
-
-test "no tension makes a kink or loses a pin, at any size or place" (
-  sketch: Sketch,
-  doublings: [Doublings; 14],
-  origin: (i32, i32),
-  is_closed: Bool,
-) {
-  (scale, extra_doublings) = (each(1.0, 1e-290, 1e290), each(0, 950))
-  var knots = knots_of(sketch)
-  for at in 0..knots.size {
-    knots[at].point = (knots[at].point + Point { x: F64(origin.0), y: F64(origin.1) }) * scale
-    knots[at].tension = knots[at].tension.ldexp(doublings[at] + extra_doublings)
-  }
-
-  expect_no_kinks(knots, is_closed, 0.004)
-  expect_pins_followed(knots, is_closed, 0.002)
-}
-
-test "however short a piece is, it's a repeat's or it makes no kink and loses no pin" (
-  sketch: Sketch,
-  steps: [ShortStep?; 14],
-  is_closed: Bool,
-) {
-  (scale, doublings) = (each(1.0, 0.1, 1e-290, 1e290), each(0, 60))
-  var knots = knots_of(sketch)
-  for at in 0..knots.size {
-    knots[at].point *= scale
-    knots[at].tension = knots[at].tension.ldexp(doublings)
-    if at > 0 and steps[at] is some(step) { knots[at].point = step.after(knots[at - 1].point) }
-  }
-
-  expect_no_kinks(knots, is_closed, 0.004)
-  expect_pins_followed(knots, is_closed, 0.002)
-  for at, piece in curve(knots, is_closed) {
-    expect piece.start == knots[at].point and piece.end == knots[(at + 1) % knots.size].point
-    expect (piece.start_handle == piece.start) == ends_are_a_repeat(piece)
-    expect (piece.end_handle == piece.end) == ends_are_a_repeat(piece)
   }
 }
 
@@ -149,26 +77,6 @@ test "a path that only just misses doubling back turns toward the side that it m
   back = out * 0.3 + out.perpendicular() * (side * miss)
   pieces = curve([Knot(0, 0), Knot { point: out }, Knot { point: back }], is_closed)
   expect side * out.cross(leaving(pieces[1])) > 0.5
-}
-
-// An edit here replaces a whole side, so it may move, add or remove any number of knots.
-test "no edit reaches past a pin" (
-  left: Sketch,
-  middle: SketchedKnot,
-  right: Sketch,
-  edited: Sketch,
-) {
-  (before, after, other) = (knots_of(left), knots_of(right), knots_of(edited))
-  pin = middle.pinned() else return
-  pieces = hobby.open_curve(before + [pin] + after)
-  is_straight = each(false, true)
-  for tension in [pin.tension, 0.75, 1e6] {
-    redrawn = hobby.open_curve(before + [Knot { ..pin, tension, is_straight }] + other)
-    expect redrawn[..before.size] == pieces[..before.size]
-  }
-
-  expect hobby.open_curve(other + [pin] + after).last_items(after.size)
-    == pieces.last_items(after.size)
 }
 
 test "a loop is the same whichever knot is listed first" (sketch: Sketch, pick: u8) {

@@ -77,3 +77,8 @@ pub type Halvings = Int where 36 <= it <= 56
 pub fn ShortStep.after(self, point: Point) -> Point {
   point + Point { x: F64(@x), y: F64(@y) } * point.max_abs_component().ldexp(-@halvings)
 }
+
+pub type Doublings = Int where 0 <= it <= 60
+
+// How near to a knot a cut is, as a power of two times the curve's length.
+pub type Nearness = Int where 0 <= it <= 45

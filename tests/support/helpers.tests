@@ -93,3 +93,13 @@ pub fn expect_line(part: [Piece], start: Point, end: Point) {
   expect part.size == 1 and measured(part).length().is_near((end - start).length(), 1e-9)
   expect_ends(part, start, end, 1e-9)
 }
+
+pub fn expect_pins_followed(knots: [Knot], is_closed: Bool, tolerance: F64) {
+  for at, piece in curve(knots, is_closed) {
+    if ends_are_a_repeat(piece) { continue }
+    if knots[at].join is :pinned(pin) { expect is_near(leaving(piece), unit(pin), tolerance) }
+    if knots[(at + 1) % knots.size].join is :pinned(pin) {
+      expect is_near(arriving(piece), unit(pin), tolerance)
+    }
+  }
+}
