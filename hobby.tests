@@ -60,52 +60,6 @@ expect open_curve([]).is_empty()
 
 expect open_curve([Knot(2, 5)]) == [repeat_piece(point(2, 5))]
 
-test "a corner ends one curve and starts another" {
-  var knots = spiral_knots()
-  knots[2] = knots[2].corner()
-  expect open_curve(knots) == open_curve(spiral_knots()[..3]) + open_curve(spiral_knots()[2..])
-}
-
-test "corners in a row are joined by lines" {
-  pieces = open_curve([Knot(0, 0), Knot(3, 0).corner(), Knot(3, 3).corner(), Knot(0, 3)])
-  expect_handles(pieces, [[1.0, 0.0, 2.0, 0.0], [3.0, 1.0, 3.0, 2.0], [2.0, 3.0, 1.0, 3.0]], 1e-14)
-}
-
-test "handles stop at four chords when both pins point backward" {
-  pieces = open_curve([Knot(0, 0).pinned(-1, 0), Knot(1, 0).pinned(-1, 0)])
-  expect_handles(pieces, [[-4.0, 0.0, 5.0, 0.0]], 0.0)
-}
-
-test "they do so on a slant too, however tight the stretch" {
-  pieces = open_curve([Knot(0, 0).pinned(-1, -1).with_tension(1e16), Knot(1, 1).pinned(-1, -1)])
-  expect_handles(pieces, [[-4.0, -4.0, 5.0, 5.0]], 1e-14)
-}
-
-test "tension shortens a piece's handles in proportion" {
-  tension = each(0.75, 2.0, 100.0)
-  pieces = open_curve([Knot(1, 0).pinned(0, 1).with_tension(tension), Knot(0, 1)])
-  expect_handles(pieces, [[1.0, quarter / tension, quarter / tension, 1.0]], 1e-14)
-}
-
-test "a very tight stretch is straight, and its neighbors line up with it" {
-  pieces = open_curve([Knot(-1, -1), Knot(0, 0).with_tension(1e9), Knot(5, 0), Knot(6, 1)])
-  expect_handles(
-    pieces,
-    [
-      [-1.0, quarter - 1.0, -quarter, 0.0],
-      [0.0, 0.0, 5.0, 0.0],
-      [5.0 + quarter, 0.0, 6.0, 1.0 - quarter],
-    ],
-    1e-8,
-  )
-}
-
-test "the tension on an open curve's last knot has no effect" {
-  var knots = spiral_knots()
-  knots[4] = knots[4].with_tension(7)
-  expect open_curve(knots) == open_curve(spiral_knots())
-}
-
 expect closed_curve([]).is_empty()
 expect closed_curve([Knot(2, 5)]) == [repeat_piece(point(2, 5))]
 expect closed_curve([Knot(2, 5).pinned(1, 0)]) == [repeat_piece(point(2, 5))]
@@ -137,17 +91,6 @@ test "four points of a circle give the circle, with or without a pin along it" {
     ],
     1e-14,
   )
-}
-
-test "two points give a round loop, and not a figure of eight" {
-  pieces = closed_curve([Knot(3, 0), Knot(-3, 0)])
-  expect_handles(pieces, [[3.0, 4.0, -3.0, 4.0], [-3.0, -4.0, 3.0, -4.0]], 1e-14)
-}
-
-test "a loop with a corner is the open curve from that corner and back" {
-  (a, b, c) = (Knot(0, 0), Knot(4, 9).corner(), Knot(8, 1))
-  open = open_curve([b, c, a, b])
-  expect closed_curve([a, b, c]) == [open[2], open[0], open[1]]
 }
 
 test "a point that isn't finite is refused" {

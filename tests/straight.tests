@@ -1,7 +1,8 @@
 // Stretches that are marked straight.
 import hobby { Knot, Piece, closed_curve, open_curve }
 
-import ./support/helpers { expect_handles, expect_piece, is_near, point }
+import ./support/generated { Sketch, knots_of }
+import ./support/helpers { curve, ends_are_a_repeat, expect_handles, expect_piece, is_near, point }
 import ./support/samples { racetrack }
 
 fn expect_pieces(pieces: [Piece], expected: [[(F64, F64); 4]]) {
@@ -21,6 +22,26 @@ test "the curve flows into a line and out of it, and a tension moves only the li
     [(40.0, 30.0), (near, 30.0), (far, 30.0), (140.0, 30.0)],
     [(140.0, 30.0), (173.1371, 30.0), (200.0, 56.8629), (200.0, 90.0)],
   ])
+}
+
+test "a marked stretch has the piece that it has between two corners, unless a rule bends it" (
+  sketch: Sketch,
+  is_closed: Bool,
+) {
+  knots = knots_of(sketch)
+  pieces = curve(knots, is_closed)
+  for at, piece in pieces {
+    (from, to) = (knots[at], knots[(at + 1) % knots.size])
+    if not from.is_straight or from.join is :pinned(_) or to.join is :pinned(_) { continue }
+
+    before = (at - 1).floor_mod(knots.size)
+    follows_a_mark = (at > 0 or is_closed) and knots[before].is_straight
+    if follows_a_mark and from.join is :smooth and not ends_are_a_repeat(pieces[before]) {
+      continue
+    }
+
+    expect [piece] == open_curve([Knot { ..from, is_straight: false }.corner(), to.corner()])
+  }
 }
 
 test "a racetrack has straight sides, and is measured like any other curve" {
