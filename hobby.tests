@@ -1,6 +1,5 @@
-import ./tests/support/helpers { expect_handles, is_near, point, repeat_piece }
-import ./tests/support/samples { quarter, spiral_knots }
-
+// How a knot is built and refused, and how problems are worded. The other tests are in tests/, in a
+// file for each subject.
 test "a tension is kept, whether it's set before or after the join" {
   (knot, point) = (Knot(2, 5), Point { x: 2.0, y: 5.0 })
   pinned = Knot { point, join: :pinned(Point { x: 3.0, y: -4.0 }), tension: 7.0 }
@@ -27,70 +26,6 @@ test "the last join or tension to be set wins" {
   expect knot.corner().pinned(1, 0).join == :pinned(Point { x: 1.0, y: 0.0 })
   expect knot.pinned(0, 1).pinned(1, 0).join == :pinned(Point { x: 1.0, y: 0.0 })
   expect knot.with_tension(7).with_tension(2).tension == 2.0
-}
-
-test "an open curve has MetaPost's handles" {
-  expect_handles(
-    open_curve(spiral_knots()),
-    [
-      [26.8, -1.8, 51.4, 14.6],
-      [67.1, 61.0, 59.8, 84.6],
-      [25.4, 94.0, 10.5, 84.5],
-      [9.6, 58.8, 18.8, 49.6],
-    ],
-    0.05,
-  )
-}
-
-test "two points are joined by a line" {
-  expect_handles(open_curve([Knot(0, 0), Knot(3, 6)]), [[1.0, 2.0, 2.0, 4.0]], 1e-14)
-}
-
-test "points in a row give a line, however they're spaced" {
-  pieces = open_curve([Knot(0, 1), Knot(3, 1), Knot(303, 1)])
-  expect_handles(pieces, [[1.0, 1.0, 2.0, 1.0], [103.0, 1.0, 203.0, 1.0]], 1e-13)
-}
-
-test "three points of a circle give its arc" {
-  pieces = open_curve([Knot(1, 0), Knot(0, 1), Knot(-1, 0)])
-  expect_handles(pieces, [[1.0, quarter, quarter, 1.0], [-quarter, 1.0, -1.0, quarter]], 1e-14)
-}
-
-expect open_curve([]).is_empty()
-
-expect open_curve([Knot(2, 5)]) == [repeat_piece(point(2, 5))]
-
-expect closed_curve([]).is_empty()
-expect closed_curve([Knot(2, 5)]) == [repeat_piece(point(2, 5))]
-expect closed_curve([Knot(2, 5).pinned(1, 0)]) == [repeat_piece(point(2, 5))]
-
-// MetaPost works in fixed point, and prints five places.
-test "a closed curve has MetaPost's handles" {
-  expect_handles(
-    closed_curve(spiral_knots()),
-    [
-      [5.18756, -26.8353, 60.36073, -18.40036],
-      [59.87714, 59.889, 57.33896, 81.64203],
-      [22.39987, 98.48387, 4.72404, 84.46368],
-      [13.38637, 60.7165, 26.35591, 59.1351],
-      [39.19409, 26.95198, -4.10555, 21.23804],
-    ],
-    1e-4,
-  )
-}
-
-test "four points of a circle give the circle, with or without a pin along it" {
-  left = each(Knot(-1, 0), Knot(-1, 0).pinned(0, -1))
-  expect_handles(
-    closed_curve([Knot(1, 0), Knot(0, 1), left, Knot(0, -1)]),
-    [
-      [1.0, quarter, quarter, 1.0],
-      [-quarter, 1.0, -1.0, quarter],
-      [-1.0, -quarter, -quarter, -1.0],
-      [quarter, -1.0, 1.0, -quarter],
-    ],
-    1e-14,
-  )
 }
 
 test "a point that isn't finite is refused" {
@@ -132,37 +67,6 @@ test "the first invalid knot is reported, whatever is wrong with those after it"
 test "a knot's point is reported before its pin, and its pin before its tension" {
   expect open_curve([Knot(F64.nan(), 0).pinned(0, 0).with_tension(0)]) fails :bad_point(0)
   expect open_curve([Knot(0, 0).pinned(0, 0).with_tension(0)]) fails :bad_direction(0)
-}
-
-test "a curve that leaves the range of floats is refused" {
-  knots = each(
-    [Knot(-1e308, 0), Knot(1e308, 0)],
-    [Knot(0, 0), Knot(1.5e308, 1.5e308)],
-    [Knot(1.7e308, 0).pinned(1, 0), Knot(1.7e308, 1e308)],
-  )
-
-  expect open_curve(knots) fails :overflow
-  expect closed_curve(knots) fails :overflow
-}
-
-test "sizes and tensions from both ends of the range of floats can be mixed" {
-  (tight, tighter) = (each(0.75, F64.max_value()), each(0.75, F64.max_value()))
-  knots = [
-    Knot(0, 0).with_tension(tight),
-    Knot(5e-324, 0).with_tension(tighter),
-    Knot(1e307, 1e307).with_tension(tight),
-    Knot(0, 5e-324).with_tension(tighter),
-  ]
-
-  expect open_curve(knots).size == 3
-  expect closed_curve(knots).size == 4
-}
-
-test "a tiny stretch beside a huge, tight one gives the same curve from either end" {
-  (tiny, huge, tension) = (Knot(-1e-310, 0), Knot(0, 1e307), F64.max_value())
-  forward = open_curve([tiny, Knot(0, 0).with_tension(tension), huge])
-  backward = open_curve([huge.with_tension(tension), Knot(0, 0), tiny])
-  expect is_near(backward[1].start_handle, forward[0].end_handle, 1e-320)
 }
 
 fn message(problem: Problem) -> Text { "{problem}" }

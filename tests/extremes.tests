@@ -1,8 +1,73 @@
-// Measures curves whose numbers come from the whole range of floats.
-import hobby { MeasuredCurve, Node, Piece, Point }
+// Draws and measures curves whose numbers come from the whole range of floats.
+import hobby { Knot, MeasuredCurve, Node, Piece, Point, closed_curve, open_curve }
 
-import ./support/generated { share_of }
-import ./support/helpers { measured, point }
+import ./support/generated { Sketch, knots_of, share_of }
+import ./support/helpers { curve, expect_handles, handles_of, is_near, measured, point }
+
+test "a curve that leaves the range of floats is refused" {
+  knots = each(
+    [Knot(-1e308, 0), Knot(1e308, 0)],
+    [Knot(0, 0), Knot(1.5e308, 1.5e308)],
+    [Knot(1.7e308, 0).pinned(1, 0), Knot(1.7e308, 1e308)],
+  )
+
+  expect open_curve(knots) fails :overflow
+  expect closed_curve(knots) fails :overflow
+}
+
+test "sizes and tensions from both ends of the range of floats can be mixed" {
+  (tight, tighter) = (each(0.75, F64.max_value()), each(0.75, F64.max_value()))
+  knots = [
+    Knot(0, 0).with_tension(tight),
+    Knot(5e-324, 0).with_tension(tighter),
+    Knot(1e307, 1e307).with_tension(tight),
+    Knot(0, 5e-324).with_tension(tighter),
+  ]
+
+  expect open_curve(knots).size == 3
+  expect closed_curve(knots).size == 4
+}
+
+test "a tiny stretch beside a huge, tight one gives the same curve from either end" {
+  (tiny, huge, tension) = (Knot(-1e-310, 0), Knot(0, 1e307), F64.max_value())
+  forward = open_curve([tiny, Knot(0, 0).with_tension(tension), huge])
+  backward = open_curve([huge.with_tension(tension), Knot(0, 0), tiny])
+  expect is_near(backward[1].start_handle, forward[0].end_handle, 1e-320)
+}
+
+test "a huge or tiny sketch has the same shape" (sketch: Sketch, is_closed: Bool) {
+  knots = knots_of(sketch)
+  scale = F64(1).ldexp(each(-1000, 1000))
+  scaled = curve(knots.map(knot => Knot { ..knot, point: knot.point * scale }), is_closed)
+  var expected = handles_of(curve(knots, is_closed))
+  for edit row in expected {
+    for edit coordinate in row { coordinate *= scale }
+  }
+
+  expect_handles(scaled, expected, 1e-9 * scale)
+}
+
+// Any floats at all, from their bits.
+type RawKnot { x: u64, y: u64, pin: (u64, u64)?, tension: u64, is_straight: Bool }
+
+test "valid knots within 1e307 of zero are never refused" (raw: List<RawKnot>, is_closed: Bool) {
+  var knots = List<Knot>()
+  for item in raw {
+    var knot = Knot(F64.from_bits(item.x), F64.from_bits(item.y))
+    if not (knot.point.x.abs() <= 1e307 and knot.point.y.abs() <= 1e307) { continue }
+
+    tension = F64.from_bits(item.tension)
+    if tension.is_finite() and tension >= 0.75 { knot = knot.with_tension(tension) }
+    if item.pin is some((x, y)) {
+      pin = Point { x: F64.from_bits(x), y: F64.from_bits(y) }
+      if pin.is_finite() and pin != Point.zero() { knot = knot.pinned(pin.x, pin.y) }
+    }
+
+    knots.push(if item.is_straight { knot.straight() } else { knot })
+  }
+
+  expect curve(knots, is_closed).all(p => p.start_handle.is_finite() and p.end_handle.is_finite())
+}
 
 // A float, often at one end of the range or the other.
 type Number = plain(i8) | huge(i8) | tiny(i8) | bits(u64)
