@@ -81,7 +81,7 @@ fn noise(pick: i8) -> F64 { 7e-16 * F64(Int(pick) * 101 % 128) / 128.0 }
 // The y axis is this box's side.
 fn box_up_to(top: F64) -> Node { box(-40, -15, 0, top) }
 
-test "a curve that's on a side but for rounding goes on to the next side" (
+test "a curve that's on a box's side but for rounding is cut at the next side" (
   placing: Placing,
   picks: [i8; 3],
   height: u8,
@@ -99,7 +99,7 @@ test "a curve that drifts off a side only beyond the box is cut at the next side
   placing.expect_start(placing.between([piece], box_up_to(10)), point(0, 10))
 }
 
-test "a curve that's on a side but for rounding, to its very end, leaves nothing" (
+test "a curve that's on a box's side but for rounding, to its very end, leaves nothing" (
   placing: Placing,
   picks: [i8; 3],
 ) {
@@ -107,14 +107,14 @@ test "a curve that's on a side but for rounding, to its very end, leaves nothing
   expect placing.between([piece], box_up_to(200)).is_empty()
 }
 
-test "a curve that passes a side by more than rounding has left, though it comes back" (
+test "a curve that passes a box's side by more than rounding has left, though it comes back" (
   placing: Placing,
 ) {
   piece = placing.upright(each(1e-14, 1e-11, 1e-6), 0, 0)
   placing.expect_start(placing.between([piece], box_up_to(each(50.0, 200.0))), point(0, 0))
 }
 
-test "a knot that's past a side has left, however little" (placing: Placing) {
+test "a knot that's past a box's side has left, however little" (placing: Placing) {
   piece = placing.upright(0, 0, 5e-16)
   onward = piece_of([(piece.end.x, 100.0), (-10.0, 100.0), (-20.0, 100.0), (-30.0, 100.0)])
   part = placing.between([piece, onward], box_up_to(200))

@@ -1,4 +1,4 @@
-// Paths with no straight mark give the bits that they gave before there were marks.
+// Catches any change in the handles of paths with no straight mark, down to the last bit.
 import hobby { Knot }
 import random
 
@@ -28,6 +28,6 @@ test "two thousand unmarked paths keep their bits" {
     }
   }
 
-  // This came from the code as it was then.
+  // This was recorded from the package's own answers.
   expect hash == 18054924430864705572
 }

@@ -4,7 +4,7 @@ import hobby { Knot, Piece, Point, closed_curve, open_curve }
 import ./support/generated { Doublings }
 import ./support/helpers { curve, expect_handles, is_near, knots_at, leaving, unit }
 
-test "two points give a round loop, and not a figure of eight" {
+test "a closed path of two points is a round loop, and not a figure of eight" {
   pieces = closed_curve([Knot(3, 0), Knot(-3, 0)])
   expect_handles(pieces, [[3.0, 4.0, -3.0, 4.0], [-3.0, -4.0, 3.0, -4.0]], 1e-14)
 }
@@ -58,7 +58,7 @@ test "handles stop at four chords when both pins point backward" {
   expect_handles(pieces, [[-4.0, 0.0, 5.0, 0.0]], 0.0)
 }
 
-test "they do so on a slant too, however tight the stretch" {
+test "handles that point backward on a slant stop at four chords, however tight the stretch" {
   pieces = open_curve([Knot(0, 0).pinned(-1, -1).with_tension(1e16), Knot(1, 1).pinned(-1, -1)])
   expect_handles(pieces, [[-4.0, -4.0, 5.0, 5.0]], 1e-14)
 }

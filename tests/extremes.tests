@@ -35,7 +35,7 @@ test "a tiny stretch beside a huge, tight one gives the same curve from either e
   expect is_near(backward[1].start_handle, forward[0].end_handle, 1e-320)
 }
 
-test "a huge or tiny sketch has the same shape" (sketch: Sketch, is_closed: Bool) {
+test "a huge or tiny path has the same shape as an ordinary one" (sketch: Sketch, is_closed: Bool) {
   knots = knots_of(sketch)
   scale = F64(1).ldexp(each(-1000, 1000))
   scaled = curve(knots.map(knot => Knot { ..knot, point: knot.point * scale }), is_closed)
@@ -125,7 +125,7 @@ test "no spot or part has a NaN or an infinity" (
   expect is_finite(part) and part[0].start == whole.spot(distances[0]).point
 }
 
-test "nor does a part between nodes" (
+test "no part between nodes has a NaN or an infinity" (
   start: Pair,
   steps: Steps,
   is_closed: Bool,

@@ -19,7 +19,10 @@ fn expect_no_kinks(knots: [Knot], is_closed: Bool, tolerance: F64) {
   }
 }
 
-test "directions match, except at a corner or a repeat" (sketch: Sketch, is_closed: Bool) {
+test "directions match on both sides of a knot, except at a corner or a repeat" (
+  sketch: Sketch,
+  is_closed: Bool,
+) {
   expect_no_kinks(knots_of(sketch), is_closed, 1e-11)
 }
 

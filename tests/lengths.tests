@@ -1,3 +1,4 @@
+// A curve's length and its knots' distances, and which pieces can be measured.
 import hobby { Knot, Piece }
 
 import ./support/generated { GridPiece, Sketch, knots_of, piece_on }
@@ -67,7 +68,7 @@ test "a piece that's too short to add to the distance still gives its knot a dis
   expect distances[1] < distances[2] < distances[3] and distances[3].is_near(1e20, 1e5)
 }
 
-test "rounding doesn't build up over many pieces" {
+test "rounding doesn't build up in the length of many pieces" {
   knots = List.filled_by(10_001, at => Knot(F64(at % 2) * 0.1, 0).corner())
   expect measured(hobby.open_curve(knots)).length().is_near(1000.0, 1e-12)
 }

@@ -150,7 +150,7 @@ test "the curve is the one that the model finds" (sketch: Sketch, is_closed: Boo
   expect_handles(curve(knots, is_closed), Model { knots, is_closed }.handles(), 1e-9)
 }
 
-test "so is a curve that has no pins or corners" (sketch: Sketch, is_closed: Bool) {
+test "a curve that has no pins or corners matches the model" (sketch: Sketch, is_closed: Bool) {
   marked = sketch.map(sketched => sketched.smooth())
   knots = each(marked, marked.map(knot => Knot { ..knot, is_straight: false }))
   expect_handles(curve(knots, is_closed), Model { knots, is_closed }.handles(), 1e-9)
@@ -165,7 +165,7 @@ fn Nudge.offset(self) -> Point {
   Point { x: F64(@x).ldexp(-@places), y: F64(@y).ldexp(-@places) }
 }
 
-test "so is a curve whose points are off the grid" (
+test "a curve whose points are off the grid matches the model" (
   sketch: Sketch,
   nudges: [Nudge; 14],
   is_closed: Bool,
@@ -175,7 +175,7 @@ test "so is a curve whose points are off the grid" (
   expect_handles(curve(knots, is_closed), Model { knots, is_closed }.handles(), 1e-9)
 }
 
-test "so is a curve whose stretches differ greatly in stiffness" {
+test "a curve whose stretches differ greatly in stiffness matches the model" {
   knots = [
     Knot(-44, -30).with_tension(10.8125),
     Knot(-37, 3.0 / 512.0).with_tension(6.625),
@@ -186,7 +186,7 @@ test "so is a curve whose stretches differ greatly in stiffness" {
   expect_handles(hobby.open_curve(knots), Model { knots, is_closed: false }.handles(), 1e-11)
 }
 
-test "so is a curve whose next point or pin is nearly straight back, or nearly straight ahead" {
+test "a curve whose next point or pin is nearly straight back or ahead matches the model" {
   miss = each(-1.0, 1.0) * each(1e-2, 1e-5, 1e-8, 1e-11, 1e-14)
   (along, is_closed) = (each(-0.5, 0.5), each(false, true))
   knots = each(
@@ -210,7 +210,7 @@ test "every path of four knots from a few points and joins matches the model" {
   }
 }
 
-test "so does every path of four knots from a few points and joins, with any of them straight" {
+test "every path of four knots from a few points, joins and straight marks matches the model" {
   points = [Knot(0, 0), Knot(2, 0), Knot(3, 0), Knot(1, 2), Knot(2.000000000001, 0)]
   choices = points[..] + [Knot(2, 0).pinned(-1, 0), Knot(1, 2).pinned(1, 2), Knot(2, 0).corner()]
   (is_closed, marks) = (each(false, true), each(1..16))

@@ -38,13 +38,13 @@ test "a curve may come back to the node that it left" {
   expect_ends(part, point(12.5469, 15.5748), point(-12.5469, 15.5748), 5e-5)
 }
 
-test "a closed curve starts and ends at its first knot" {
+test "between nodes, a closed curve starts and ends at its first knot" {
   (whole, node) = (measured(ring(), true), box(0, -200, 200, 200))
   expect whole.between(node, node) == ring()[1..3]
   expect whole.between(start: node) == ring()[1..] and whole.between(end: node) == ring()[..3]
 }
 
-test "the first exit and the last entry count, on a curve that goes in and out" {
+test "a curve that goes in and out of its nodes is cut at its first exit and its last entry" {
   zigzag = [(0.0, 0.0), (100.0, 0.0), (100.0, 10.0), (0.0, 10.0), (0.0, 20.0), (100.0, 20.0)]
   part = measured(polyline(zigzag)).between(box(-5, -5, 30, 25), box(70, -5, 105, 25))
   expect part.size == 5 and measured(part).length().is_near(260.0, 1e-12)
@@ -86,7 +86,7 @@ test "a node may be as large as floats allow" {
   expect_ends(line.between(circle(-1e308, 0, 1.5e308)), point(5e307, 0), point(1.5e308, 0), 1e295)
 }
 
-test "a curve of length 0 is all in a node, or all left" {
+test "a curve of length 0 is kept whole, unless it's in the node" {
   pieces = hobby.open_curve([Knot(3, 4)])
   expect measured(pieces).between(circle(0, 0, 5)).is_empty()
   expect measured(pieces).between(circle(0, 0, 4)) == pieces

@@ -1,3 +1,4 @@
+// The part of a curve from one distance to another.
 import hobby { Knot, Piece }
 
 import ./support/generated { GridPiece, Nearness, Sketch, knots_of, piece_on, share_of }
@@ -14,7 +15,7 @@ test "a part through a corner has a piece on each side" {
   expect_piece(part[1], [(30.0, 40.0), (30.0, 50.0), (30.0, 60.0), (30.0, 70.0)])
 }
 
-test "only the first and last pieces are cut" {
+test "only a part's first and last pieces are cut" {
   whole = measured(spiral())
   part = whole.part(10, whole.length() - 10.0)
   expect part.size == 4 and measured(part).length().is_near(191.0475, 5e-5)
@@ -50,7 +51,9 @@ test "a part of a closed curve stops after one lap" {
   expect measured(whole.part(-1e308, 1e308)).length().is_near(whole.length(), 1e-7)
 }
 
-test "a lap is a lap, however its second distance is rounded" (thousandths: i32) {
+test "a part of one lap has the curve's length, however its second distance is rounded" (
+  thousandths: i32,
+) {
   (whole, from) = (measured(ring(), true), F64(thousandths) / 1000.0)
   expect measured(whole.part(from, from + whole.length())).length().is_near(whole.length(), 1e-7)
   expect measured(whole.part(from, from.nextafter(1e99))).length() < 1e-7

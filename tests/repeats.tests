@@ -30,7 +30,7 @@ test "a repeat with two pins is a corner with chosen directions" {
   )
 }
 
-test "a pin on a copy that has no side of its own does nothing" {
+test "a pin on the outer copy of a repeated end point does nothing" {
   rest = [Knot(0, 0), Knot(3, 0)]
   expect open_curve([Knot(0, 0).pinned(0, 1)] + rest)
     == [repeat_piece(point(0, 0))] + open_curve(rest)
@@ -118,7 +118,7 @@ test "points that are one float apart are a repeat" {
   expect pieces[2..] == open_curve([Knot(next, 0), Knot(2, -1)])
 }
 
-test "at the origin, they aren't" {
+test "points that are one float apart at the origin aren't a repeat" {
   pieces = open_curve([Knot(-1, -1), Knot(0, 0), Knot(5e-324, 0), Knot(1, -1)])
 
   // So short a stretch is stiff, so the curve is level there, where a corner would give two lines.
@@ -135,7 +135,7 @@ test "a pair that's just over the limit isn't a repeat" {
   )
 }
 
-test "nor is a tiny step from the origin, however far away the other points are" {
+test "a tiny step from the origin isn't a repeat, however far away the other points are" {
   pieces = open_curve([Knot(-100, 0), Knot(0, 0), Knot(0, 1e-15), Knot(-100, 100)])
   expect_handles(
     [pieces[0], pieces[2]],
@@ -145,7 +145,7 @@ test "nor is a tiny step from the origin, however far away the other points are"
 }
 
 // The limit here is exactly 1. Were it taken from the second point, it would be under both gaps.
-test "the limit is set by the largest coordinate, and a gap has to be less than it" {
+test "a repeat's limit is set by the largest coordinate, and a gap has to be less than it" {
   (gap, is_repeat) = each((1.0, false), (F64(1).nextafter(0.0), true))
   (sign, is_upright) = (each(-1.0, 1.0), each(false, true))
   var points = [(sign * 1e12, 0.0), (sign * (1e12 - 0.75), gap)]

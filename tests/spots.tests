@@ -1,3 +1,4 @@
+// The point and the direction at a distance along a curve.
 import hobby { Knot, Point, Spot }
 
 import ./support/generated { GridPiece, Sketch, knots_of, piece_on, share_of }
@@ -13,7 +14,7 @@ fn expect_spot(spot: Spot, at: Point, direction: Point) {
   expect is_near(spot.point, at, 5e-5) and is_near(heading(spot), direction, 5e-5)
 }
 
-test "at a corner the curve leaves, and a distance beyond an end counts as that end" {
+test "a spot at a corner has the leaving direction, and one beyond an end is at that end" {
   line = measured(bent_line())
   expect_spot(line.spot(25), point(15, 20), point(0.6, 0.8))
   expect line.spot(50) == Spot { point: point(30, 40), direction: point(0, 1) }
@@ -38,7 +39,7 @@ test "an open curve stays open even if it ends on its first point" {
   expect_spot(whole.spot(whole.length() + each(0.0, 50.0)), point(0, 0), point(0.7071, -0.7071))
 }
 
-test "at a repeat the curve leaves, and at its end it arrives" {
+test "a spot at a repeat is where the curve leaves, and one at its end is where it arrives" {
   whole = measured(two_repeats())
   expect whole.spot(100) == Spot { point: point(100, 0), direction: point(0, 1) }
   expect whole.spot(150) == Spot { point: point(100, 50), direction: point(0, 1) }

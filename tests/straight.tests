@@ -59,7 +59,7 @@ test "a racetrack has straight sides, and is measured like any other curve" {
   expect track.spot(50).direction == point(1, 0)
 }
 
-test "the curve is free on the other side of a corner" {
+test "a line doesn't steer the curve on the other side of a corner" {
   marked = each(Knot(60, 50).corner().straight(), Knot(60, 50).straight().corner())
   expect_pieces(open_curve([Knot(0, 0), Knot(20, 40), marked, Knot(120, 130), Knot(180, 130)]), [
     [(0.0, 0.0), (0.2361, 15.6812), (7.5967, 30.4024), (20.0, 40.0)],
@@ -69,7 +69,7 @@ test "the curve is free on the other side of a corner" {
   ])
 }
 
-test "and on the other side of a repeat" {
+test "a line doesn't steer the curve on the other side of a repeat" {
   before = [Knot(0, 0), Knot(20, 40), Knot(60, 50)]
   after = [Knot(120, 130), Knot(180, 130), Knot(200, 90)]
   pieces = open_curve(before + [Knot(60, 50).straight(), Knot(120, 130)] + after)
@@ -106,7 +106,7 @@ test "a mark on a repeat's own stretch does nothing, whether or not its points a
 expect open_curve([Knot(2, 5).straight()]) == open_curve([Knot(2, 5)])
 expect closed_curve([Knot(2, 5).straight()]) == closed_curve([Knot(2, 5)])
 
-test "a pin at either end wins there, and the other end still goes along the line" {
+test "a pin at either end of a marked stretch wins there, and the other end keeps to the line" {
   (first, from, to, last) = (Knot(0, 0), Knot(40, 30), Knot(140, 30), Knot(200, 90))
   expect open_curve([first, from.straight().pinned(1, 1), to, last])
     == open_curve([first, from.pinned(1, 1), to.pinned(1, 0), last])
@@ -114,7 +114,7 @@ test "a pin at either end wins there, and the other end still goes along the lin
     == open_curve([first, from.pinned(1, 0), to.pinned(1, 1), last])
 }
 
-test "a pin along the line changes nothing" {
+test "a pin along a marked stretch's line changes nothing" {
   (first, from, to, last) = (Knot(0, 0), Knot(40, 30).straight(), Knot(140, 80), Knot(200, 90))
   expect open_curve([first, each(from, from.pinned(2, 1)), each(to, to.pinned(2, 1)), last])
     == open_curve([first, from, to, last])
@@ -153,7 +153,7 @@ test "two points and one mark make a flat loop, and a third point makes a D" {
   expect is_near(d[2].end_handle, point(0, 27.6142), 5e-5)
 }
 
-test "both are straight if they're in line, or meet at a corner" {
+test "two marked stretches are both straight if they're in line, or meet at a corner" {
   in_line = open_curve([Knot(0, 0).straight(), Knot(3, 3).straight(), Knot(9, 9), Knot(9, 0)])
   expect_handles(in_line[..2], [[1.0, 1.0, 2.0, 2.0], [5.0, 5.0, 7.0, 7.0]], 1e-14)
 

@@ -107,7 +107,10 @@ test "nothing is left where a line passes between nodes that touch" (placing: Pl
   expect placing.between(link.pieces(), start, end).is_empty()
 }
 
-test "a gap that's a little more than rounding keeps its part" (placing: Placing, link: Link) {
+test "a gap between nodes that's a little more than rounding keeps its part" (
+  placing: Placing,
+  link: Link,
+) {
   radii = [link.start, link.end].sum(body => if body.is_round { link.reach(body) } else { 0.0 })
   shift = placing.shift().max_abs_component()
   gap = 2e-14 * (radii + shift + 20.0) / link.angle().sin()
@@ -131,7 +134,7 @@ test "nothing is left where a curve passes between boxes along their common side
   expect placing.between([piece], box(-9, -9, 9, 0), box(-9, gap, 9, 9)).is_empty()
 }
 
-test "what's between two knots that are outside by one float is left" {
+test "a piece is kept if both its knots are outside the node by one float" {
   tip = F64(100).nextafter(999.0)
   pieces = polyline([(0.0, 0.0), (tip, 0.0), (0.0, tip), (0.0, 0.0)])
   node = each(circle(0, 0, 100), box(0, 0, 100, 100))
