@@ -17,15 +17,9 @@ Rules 2, 3, 7 and 9 stop at a piece whose coordinates are all under about 1e-308
 
 ## Other rules
 - No knots give no pieces. An open path of one point gives one piece that stays there.
-- A closed path that ends on its first point has a repeat there.
 - A stretch has one tension, for both of its ends. The tension on an open path's last knot has no effect, but has to be valid.
 - A straight mark gives way only at the end where it has to. At its other end, the stretch still goes in its line's direction, and steers the curve beyond. So in a row of marked stretches with no corners, each starts in the direction of the line before it, and ends in that of its own.
 - At a free end or a corner, the curve bends as much as at the next knot (METAFONT's curl of 1). A stretch that's free at both ends is a straight line.
-- Two consecutive points are a repeat if they're equal, or if their x's and their y's each differ by less than 1e-12 times the largest of their four coordinates, ignoring signs. That's worked out in floats, so rounding decides a gap that's right at the limit.
-- A pin on one copy of a repeat steers only that copy's side, and never passes to another copy.
-- Where the path doubles straight back, the curve turns from the x axis toward the y axis. So a closed path of two points is a round loop. "Straight back" means that the step out and the step back, subtracted as floats, point in exactly opposite directions, as they do along an axis or with whole coordinates under 1e15.
-- Any other turn goes to its own side, unless it's within about 1e-15 radians of straight back. There rounding chooses the side, even if the points are exactly in line, as (1, 3), (18, 54), (1.1, 3 × 1.1) are.
-- A pin that points straight back along its stretch counts as half a turn from that stretch, from the x axis toward the y axis.
 - A handle is never more than four times as far from its endpoint as the piece's two ends are from each other, as in METAFONT. Where both of a piece's directions point straight back, its handles are that long however tight it is, up to a tension of about 1e28. Past that, rounding may shorten them.
 - No tension brings a handle closer to its endpoint than 1e-13 of the largest coordinate of the piece's ends.
 - Consecutive points that are further apart than the largest float are refused with `overflow`, even if the handles would fit.
@@ -36,8 +30,7 @@ Rules 2, 3, 7 and 9 stop at a piece whose coordinates are all under about 1e-308
 - Any other piece adds to the distance, by one float if it's too short to add more, so that its knots have distances of their own. It would take over four million such pieces in a row to put the length out by 1e-9.
 - In measuring and cutting, a step between two control points counts as along an axis if it's off that axis by under 1e-130, and goes over 1e-100 along it. So a spot or a direction may lose a part that small.
 - Only the pieces are measured, so an open path of one point has two knots' distances, both 0, like a point that's given twice.
-- A spot that's very near an end of its piece is put on that end, so that no cut leaves a sliver too short to hold a direction. Very near is within 1e-10 of the distance of the piece's far end, or a third of the limit for a repeat if that's more. The spot keeps its own direction.
-- So a spot just short of a repeat is on the copy where the curve arrives. If the copies differ, a part from there starts with the repeat's piece, since it has to start on that spot. A part that ends just past a repeat ends on the copy where it arrives.
+- A spot is put on a knot, and keeps its own direction, if it's "very near": within 1e-10 of the distance of its piece's far end, or a third of the limit for a repeat if that's more. So a spot just short of a repeat is on the copy where the curve arrives. If the copies differ, a part from there starts with the repeat's piece, since it has to start on that spot.
 - A cut never brings the handle at a knot closer to it than a third of "very near". At the cut itself, a handle that's closer than a twentieth of the limit for a repeat is put on its endpoint, so a part that short is a repeat's piece or a straight line.
 - Between nodes, a closed curve starts and ends at its first knot. With no node, I get the part from 0 to the length.
 - Each knot is in a node or not as floats say. Between knots, a curve that's past a box's side by less than about 1e-15 of its piece's largest coordinate, whether x or y, is still on that side. The handles count among those coordinates. A curve that goes further has left, however briefly, and is cut where it crossed that side. A circle's edge is known to about 1e-15 of its own numbers, which shows only if they're over a million times the curve's size, or the curve crosses at a shallow slant.
