@@ -141,7 +141,7 @@ No handle or distance is a NaN or an infinity. If one would be, the call fails w
 
 ### Doubling back
 - Where a path doubles straight back, the curve turns from the x axis toward the y axis, so a closed path of two points is a round loop. The steps out and back have to be exactly opposite as floats, as they are along an axis or with whole coordinates under 1e15.
-- Any other turn goes to its own side, unless it's within about 1e-15 radians of straight back. There rounding chooses, even for points that are exactly in line: (0, 0), (3, 9), (1, 3) bulges to one side, and (0, 0), (0.3, 0.9), (0.1, 0.3) to the other. Pin the turning point to choose for yourself.
+- Any other turn goes to its own side, unless it's within about 1e-15 radians of straight back. There rounding chooses, even for points that are exactly in line. The path (0, 0), (3, 9), (1, 3) bulges to one side, and (0, 0), (0.3, 0.9), (0.1, 0.3) to the other. Pin the turning point to choose for yourself.
 - A pin is taken the short way round from its stretch, or from x toward y if it points straight back. So pinning the direction that a curve already has can redraw it, if that's over half a turn from its stretch.
 - Where a piece stops and doubles back, a spot may have either direction.
 
